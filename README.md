@@ -1,0 +1,3 @@
+# Both Banks of the River
+
+A flood planning game for neighboring river villages, as an HTTP service. SPEC.md describes it.

@@ -1,0 +1,5 @@
+// One game, from its first year to its last.
+
+pub type Title = Text where 1 <= it.char_count() <= 100
+
+pub data Game { title: Title }
