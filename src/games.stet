@@ -1,10 +1,12 @@
 // The routes for starting games and looking at them.
+import error
 import json { Json }
 import server/http { Created, Reply, Request, Response, SignedIn }
 import server/private_rows { Private }
 import server/verbs { Verbs }
 import ./access
 import ./game { Game, Title }
+import ./river { Flaw, River }
 import ./state { database }
 
 pub fn add_routes(edit router: http.Router<Text>) {
@@ -12,19 +14,30 @@ pub fn add_routes(edit router: http.Router<Text>) {
   router.read("GET /games/:id", show)
 }
 
-data NewGame is Json { title: Title }
-data GameView is Json { id: Text, title: Text }
+data NewGame is Json { title: Title, river: River }
+data GameView is Json { id: Text, title: Text, river: River }
+
+fn view(id: Str, game: Game) -> GameView { GameView { id, title: game.title, river: game.river } }
 
 fn create(caller: SignedIn<Text>, request: Request, new: NewGame) -> Response {
+  if new.river.flaw() is some(flaw) { fail error.bad_request(explain(flaw), code: "{flaw}") }
   database.write(request, caller, (state, tx) => {
     id = tx.new_id()
-    state.games.insert(id, Private(tx.user_id, Game { title: new.title }))
-    Created(GameView { id, title: new.title }).respond()
+    game = Game { title: new.title, river: new.river }
+    state.games.insert(id, Private(tx.user_id, game))
+    Created(view(id, game)).respond()
   })
 }
 
+fn explain(flaw: Flaw) -> error.Sentence {
+  match flaw {
+    :too_long => "A river has at most 12 reaches."
+    :too_few_villages => "A river needs at least two villages."
+    :repeated_name => "Each village needs a name of its own."
+    :no_water => "At least one reach needs an inflow."
+  }
+}
+
 fn show(caller: SignedIn<Text>, request: Request, id: Str) -> GameView {
-  database.read(request, state => {
-    GameView { id, title: access.viewer_for(state, caller, id).game(state).title }
-  })
+  database.read(request, state => view(id, access.viewer_for(state, caller, id).game(state)))
 }

@@ -3,6 +3,7 @@ import server/access_test { Customer }
 import server/request_search
 import server/scenarios { TestClient, anonymous, as_user, day, kill, start, wait }
 import server/two_worlds
+import ./samples
 
 fn with_server(scenario: fn()) { scenarios.run(main, scenario) }
 
@@ -15,7 +16,19 @@ fn log_in(name: Str) -> TestClient {
     .with_login(anonymous().post("/login", "name={name}&password={name}+password", :form))
 }
 
-const new_game = `{"title":"Workshop"}`
+const new_game = "\{\"title\":\"Workshop\",\"river\":{samples.river_json}}"
+
+test "a facilitator's river is kept, with its defaults filled in" with scenarios {
+  with_server(() => {
+    ann = sign_up("ann")
+    game = ann.get("/games/{ann.post("/games", new_game).text_at("id")}")
+    expect game.text_at("river.reaches.1.villages.0.name") == "Lowfield"
+    expect game.int_at("river.reaches.1.villages.0.bank_height") == 150
+
+    refused = ann.post("/games", new_game.replace("Ferry", "Upton"))
+    expect refused.status() == 400 and refused.contains("repeated_name")
+  })
+}
 
 test "a game is started once for each idempotency key, even across a crash" with scenarios {
   with_server(() => {
@@ -41,6 +54,7 @@ test "an old session needs the password to delete the account" with scenarios {
 // A customer is a facilitator.
 fn set_up_customer(name: Str) -> Customer {
   (owner, spare) = (sign_up(name), log_in(name))
+  _ = owner.post("/games", new_game.replace("Workshop", "{name}'s workshop"))
   Customer { people: [owner], leavers: [(spare, spare.new_request("POST", "/logout", ""))] }
 }
 

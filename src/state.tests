@@ -1,8 +1,9 @@
 // These tests break each rule in `State.rules` on purpose. The routes never do, so nothing else
 // would notice if a rule were weakened or removed.
+import ./samples { four_villages }
 
 fn add_game(edit state: State, facilitator: Str, id: Str) {
-  state.games.put(id, Private(facilitator, Game { title: "Workshop" }))
+  state.games.put(id, Private(facilitator, Game { title: "Workshop", river: four_villages() }))
 }
 
 // Ann facilitates the game "g".

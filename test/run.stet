@@ -10,6 +10,12 @@ data Login is Json { name: Text, password: Text }
 data Joined is Json { token: Text }
 data Started is Json { id: Text }
 
+const new_game = `
+  {"title":"Workshop","river":{"reaches":[
+    {"inflow":4000,"villages":[{"name":"Upton","side":"left"},{"name":"Ferry","side":"right"}]}
+  ]}}
+  `
+
 // Starts the server, and waits until it says that it's ready.
 fn start() -> exec.Child {
   program = settings.program("PROGRAM") else panic("PROGRAM isn't set")
@@ -25,7 +31,7 @@ fn main() {
   login = Login { name: "ann", password: "a long password" }
   token = api.post_json<Joined>("/join", json.encode(login)).token
   api.auth = web.bearer_from_secret(copy token, url)
-  game = api.post_json<Started>("/games", `{"title":"Workshop"}`)
+  game = api.post_json<Started>("/games", new_game)
 
   // The game is really on the disk.
   _ = exec.stop(server, :kill, 0s)
