@@ -8,9 +8,6 @@ import unicode
 pub const max_bank_height = 2_000
 pub const max_wear = 5
 
-// A bank with this much wear is neglected.
-pub const neglected_wear = 3
-
 pub type Name = Text
   where 1 <= it.char_count() <= 40,
     it == unicode.trim(it) and not it.char_list().any(c => c.is_unsafe_to_print()),
