@@ -62,7 +62,19 @@ fn Shore.spill_at(self, level: Int) -> Int {
 fn Shore.wetland_room_at(self, level: Int) -> Int { max(level * @village.wetland - @in_wetland, 0) }
 
 // What this shore would take from the river, in a day at this level.
-pub fn Shore.intake_at(self, level: Int) -> Int { @spill_at(level) + @wetland_room_at(level) }
+pub fn Shore.intake_at(self, level: Int) -> Int {
+  claim result == @exact_intake_at(level)
+
+  @spill_at(level) + @wetland_room_at(level)
+}
+
+// The same, in numbers that can't overflow.
+pub spec fn Shore.exact_intake_at(self, level: Int) -> Int {
+  claim result >= 0
+
+  spill = min((level - @bank_height) * @village.fields, level * @village.fields - @on_fields)
+  max(spill, 0) + max(level * @village.wetland - @in_wetland, 0)
+}
 
 // How far up a bank the water can stand before it breaks, or none for a bank that never does.
 table breaking_percent(wear: Wear) -> Int? {
@@ -85,7 +97,7 @@ pub fn Shore.strain(edit self, level: Int) {
 
 // Takes a day's water from a river at this level, and returns how much that was.
 pub fn Shore.pass_day(edit self, level: Int) -> Int {
-  claim result == (old self).intake_at(level) and @taken() == (old self).taken() + result
+  claim result == (old self).exact_intake_at(level) and @taken() == (old self).taken() + result
   claim @village == old @village
 
   (spilled, into_wetland) = (@spill_at(level), @wetland_room_at(level))
