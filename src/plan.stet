@@ -1,0 +1,106 @@
+// One year's projects, and the days of work that each village has offered to them.
+import server/store
+import ./river { Count, River, Village }
+import ./works { Obstacle, Work }
+
+// `days_given` is by village. A village's days on its own project are kept there like any others.
+pub data Project {
+  number: Int,
+  village: Text,
+  work: Work,
+  days_needed: Int,
+  days_given: Map<Text, Count> = Map(),
+}
+
+pub fn Project.days_from(self, village: Str) -> Count { @days_given.get(village) else 0 }
+
+pub fn Project.days_short(self) -> Int { @days_needed - @days_given.values().sum() }
+
+pub type Plan {
+  pub readonly workdays: Map<Text, Count>,  // by village
+  pub readonly projects: List<Project> = [],
+  last_number: Int = 0,
+}
+  // No village gives more days than it has.
+  // allow(slow-guard): a river has at most 24 villages, each with at most four projects.
+  claim every village, days in @workdays {
+    @projects.sum(project => project.days_from(village)) <= days
+  }
+
+  // No project takes more days than it needs, or any from outside the valley.
+  claim every project in @projects {
+    project.days_given.values().sum() <= project.days_needed
+      and every village, _ in project.days_given { @workdays.has(village) }
+  }
+
+pub Plan is store.Row
+
+pub type Refusal =
+  | no_such_village
+  | no_such_project
+  | already_planned
+  | impossible(Obstacle)
+  | too_few_days(free: Int)
+  | too_many_days(wanted: Int)
+
+pub fn Plan.new(river: River) -> Plan {
+  claim every name, days in result.workdays {
+    any village in river.villages() { village.name == name and village.workdays == days }
+  }
+
+  Plan { workdays: Map.of(river.villages(), village => (village.name, village.workdays)) }
+}
+
+pub fn Plan.free_days(self, village: Str) -> Int {
+  workdays = @workdays.get(village) else fail Refusal.no_such_village
+  workdays - @projects.sum(project => project.days_from(village))
+}
+
+fn Plan.position(self, number: Int) -> Size {
+  @projects.find_where(project => project.number == number) else fail Refusal.no_such_project
+}
+
+pub fn Plan.project(self, number: Int) -> Project { @projects[@position(number)] }
+
+// Adds a project that has no days yet, and returns its number. A number isn't used again in the
+// same year, so help that was meant for a canceled project can't reach another.
+pub fn Plan.propose(edit self, village: Village, work: Work) -> Int {
+  if @projects.any(project => project.village == village.name and project.work == work) {
+    fail Refusal.already_planned
+  }
+
+  if work.obstacle(village) is some(obstacle) { fail Refusal.impossible(obstacle) }
+  @last_number += 1
+  days_needed = work.days_needed(village)
+  @projects.push(Project { number: @last_number, village: village.name, work, days_needed })
+  @last_number
+}
+
+// Sets how many days a village gives to a project, in place of what it gave before.
+pub fn Plan.offer(edit self, number: Int, village: Str, days: Count) {
+  claim if fails { identical(self, old self) }
+
+  at = @position(number)
+  given = @projects[at].days_from(village)
+  free = @free_days(village) + given
+  wanted = @projects[at].days_short() + given
+  if days > wanted { fail Refusal.too_many_days(wanted) }
+  if days > free { fail Refusal.too_few_days(free) }
+  @projects[at].days_given[village] = days
+}
+
+// Drops a project, which frees all the days that were offered to it.
+pub fn Plan.cancel(edit self, number: Int) { _ = @projects.remove(@position(number)) }
+
+// The projects that get built. The rest lapse when the flood comes.
+pub fn Plan.staffed(self) -> List<Project> {
+  claim every project in result {
+    @projects.has(project) and project.days_given.values().sum() == project.days_needed
+  }
+
+  claim every project in @projects {
+    if project.days_given.values().sum() == project.days_needed { result.has(project) }
+  }
+
+  @projects.filter(project => project.days_short() == 0)
+}
