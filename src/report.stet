@@ -1,0 +1,108 @@
+// Runs a year's flood, and reruns it without each new work to find what that work changed.
+import ./flow { Run }
+import ./harvest
+import ./plan { Project }
+import ./river { River }
+import ./weather { Flood }
+import ./works
+
+// What a village lost in the real flood, and in the rerun without one project.
+pub data Effect { village: Text, losses_with: Int, losses_without: Int }
+
+// The villages whose losses a project raised, and those whose losses it lowered.
+pub data Finding { project: Project, harmed: List<Effect>, spared: List<Effect> }
+
+pub data Report {
+  flood: Flood,
+  run: Run,
+  findings: List<Finding>,  // one for each project that was built
+  losses_with_no_works: Map<Text, Int>,
+}
+
+// `river` is as it stood before this year's works.
+fn run_with(river: River, projects: [Project], flood: Flood) -> Run {
+  var rebuilt = copy river
+  for project in projects { works.build(edit rebuilt, project.village, project.work) }
+  flow.run(rebuilt, flood)
+}
+
+fn run_without(river: River, built: [Project], flood: Flood, project: Project) -> Run {
+  run_with(river, built.filter(other => other.number != project.number), flood)
+}
+
+fn losses_in(run: Run, village: Str) -> Int {
+  shore = run.shores.first_where(shore => shore.village.name == village)
+    else panic("every run has every village")
+  harvest.losses(shore.village, shore.deepest).total()
+}
+
+pub fn make(river: River, built: [Project], flood: Flood) -> Report {
+  // A project is blamed only where the rerun without it does less damage, and thanked only where
+  // that does more.
+  claim every finding in result.findings {
+    every effect in finding.harmed {
+      losses_in(run_without(river, built, flood, finding.project), effect.village)
+        < losses_in(result.run, effect.village)
+    }
+  }
+
+  claim every finding in result.findings {
+    every effect in finding.spared {
+      losses_in(run_without(river, built, flood, finding.project), effect.village)
+        > losses_in(result.run, effect.village)
+    }
+  }
+
+  // No project escapes its rerun.
+  claim result.findings.map(finding => finding.project) == built
+
+  // The report accounts for all the water.
+  claim result.run.entered
+    == result.run.passed_downstream + result.run.shores.sum(shore => shore.taken())
+
+  run = run_with(river, built, flood)
+  untouched = run_with(river, [], flood)
+  names = river.villages().map(village => village.name)
+  Report {
+    flood,
+    findings: built.map(project => examine(river, built, flood, run, project)),
+    losses_with_no_works: Map.of(names, name => (name, losses_in(untouched, name))),
+    run,
+  }
+}
+
+fn examine(river: River, built: [Project], flood: Flood, run: Run, project: Project) -> Finding {
+  claim result.project == project
+  claim every effect in result.harmed {
+    effect.losses_without == losses_in(run_without(river, built, flood, project), effect.village)
+      and effect.losses_with == losses_in(run, effect.village)
+      and effect.losses_without < effect.losses_with
+  }
+
+  claim every effect in result.spared {
+    effect.losses_without == losses_in(run_without(river, built, flood, project), effect.village)
+      and effect.losses_with == losses_in(run, effect.village)
+      and effect.losses_without > effect.losses_with
+  }
+
+  // No village that it changed is left out.
+  claim every village in river.villages() {
+    if losses_in(run_without(river, built, flood, project), village.name)
+        != losses_in(run, village.name) {
+      any effect in result.harmed + result.spared { effect.village == village.name }
+    }
+  }
+
+  rerun = run_without(river, built, flood, project)
+  effects = river.villages().map(village => Effect {
+    village: village.name,
+    losses_with: losses_in(run, village.name),
+    losses_without: losses_in(rerun, village.name),
+  })
+
+  Finding {
+    project,
+    harmed: effects.filter(effect => effect.losses_without < effect.losses_with),
+    spared: effects.filter(effect => effect.losses_without > effect.losses_with),
+  }
+}
