@@ -1,25 +1,117 @@
 // Who may do what. Handlers look inside rows only through these functions, and don't test the
 // caller themselves.
+import codec
 import error
+import sha256
 import server/http
-import server/private_rows { Reader }
+import server/private_rows { Private, Reader }
+import server/saved_state { Tx }
 import ./game { Game }
-import ./state { State }
+import ./state { Invitation, Seat, State }
 
-// Someone who is in a game. The fields are private, so that handlers can't read a row themselves.
-pub check Viewer { reader: Reader, game_id: Text }
+type Role = facilitator | player(village: Text)
+
+// Someone who is in a game. The fields are private, so that handlers can't test a role or read a
+// row themselves.
+pub check Viewer { reader: Reader, game_id: Text, member_id: Text, role: Role }
 
 // An outsider gets 404, as if the game didn't exist.
 pub fn viewer_for(state: State, caller: http.SignedIn<Text>, game_id: Str) -> Viewer {
   claim if succeeds {
-    result.game_id == game_id and state.is_facilitator(caller.id, game_id)
+    result.game_id == game_id and state.is_in_game(caller.id, game_id)
   }
 
-  stored = error.found(state.games.get(game_id))
-  if stored.owner != caller.id { fail error.not_found() }
-  Viewer { reader: private_rows.read_as(stored.owner), game_id }
+  claim if succeeds {
+    (result.role is :facilitator) == state.is_facilitator(caller.id, game_id)
+  }
+
+  facilitator = error.found(state.games.get(game_id)).owner
+  reader = private_rows.read_as(facilitator)
+  role: Role = if facilitator == caller.id {
+    :facilitator
+  } else {
+    :player(error.found(error.found(state.seats.get((game_id, caller.id))).read(reader)).village)
+  }
+
+  Viewer { reader, game_id, member_id: caller.id, role }
+}
+
+// Returns none for the facilitator.
+pub fn Viewer.village(self) -> Text? {
+  if @role is :player(village) { village } else { none }
+}
+
+pub fn Viewer.permit_facilitating(self) {
+  claim succeeds == (@role is :facilitator)
+
+  if @role is not :facilitator {
+    fail error.forbidden("Only the facilitator can do that.", code: "not_the_facilitator")
+  }
+}
+
+pub fn Viewer.permit_deciding_for(self, village: Str) {
+  claim succeeds == (@role is :facilitator or @role == :player(village))
+
+  if @role is :player(own) and own != village {
+    fail error.forbidden("You don't play for that village.", code: "not_your_village")
+  }
 }
 
 pub fn Viewer.game(self, state: State) -> Game {
   error.found(error.found(state.games.get(@game_id)).read(@reader))
+}
+
+pub fn Viewer.save(self, edit state: State, take game: Game) {
+  state.games.put(@game_id, Private(@reader.owner, game))
+}
+
+// Each player's member id and seat.
+pub fn Viewer.players(self, state: State) -> List<(Text, Seat)> {
+  var players = List<(Text, Seat)>()
+  for ((_, member_id), stored) in state.seats.all().under(@game_id).to_list() {
+    players.push((member_id, error.found(stored.read(@reader))))
+  }
+
+  players
+}
+
+fn invitation_key(game_id: Str, code: Str) -> (Text, Text) {
+  (game_id, codec.hex(sha256.sha256(code)))
+}
+
+pub fn Viewer.invite(self, edit state: State, code: Str, village: Str) {
+  @permit_facilitating()
+  state.invitations.insert(
+    invitation_key(@game_id, code),
+    Private(@reader.owner, Invitation { village }),
+  )
+}
+
+pub fn Viewer.withdraw_invitations(self, edit state: State) {
+  @permit_facilitating()
+  _ = state.invitations.remove_range(:under(@game_id))
+}
+
+// Seats whoever the change is for, and uses up their invitation. This is the only row that someone
+// outside a game can open, and a wrong code gets 404, as if the game didn't exist.
+pub fn take_seat(edit state: State, tx: Tx, game_id: Str, code: Str) -> Seat {
+  key = invitation_key(game_id, code)
+  stored = error.found(state.invitations.get(key))
+  if stored.owner == tx.user_id {
+    fail error.conflict("The facilitator plays for every village.", code: "is_the_facilitator")
+  }
+
+  village = error.found(stored.read(private_rows.read_as(stored.owner))).village
+  seat = Seat { player_name: error.found(tx.members.get(tx.user_id)).name, village }
+  state.invitations.remove(key)
+  state.seats.put((game_id, tx.user_id), Private(stored.owner, seat))
+  seat
+}
+
+// A player may leave, and the facilitator may remove anyone. That also withdraws the unused
+// invitations, or a player who had seen a spare code could come straight back.
+pub fn Viewer.unseat(self, edit state: State, member_id: Str) {
+  if member_id != @member_id { @withdraw_invitations(edit state) }
+  if not state.seats.has((@game_id, member_id)) { fail error.not_found() }
+  state.seats.remove((@game_id, member_id))
 }

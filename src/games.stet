@@ -8,6 +8,7 @@ import ./access
 import ./game { Game, Title }
 import ./river { Flaw, River }
 import ./state { database }
+import ./views { GameView }
 
 pub fn add_routes(edit router: http.Router<Text>) {
   router.write("POST /games", create)
@@ -15,17 +16,14 @@ pub fn add_routes(edit router: http.Router<Text>) {
 }
 
 data NewGame is Json { title: Title, river: River }
-data GameView is Json { id: Text, title: Text, river: River }
-
-fn view(id: Str, game: Game) -> GameView { GameView { id, title: game.title, river: game.river } }
 
 fn create(caller: SignedIn<Text>, request: Request, new: NewGame) -> Response {
   if new.river.flaw() is some(flaw) { fail error.bad_request(explain(flaw), code: "{flaw}") }
   database.write(request, caller, (state, tx) => {
     id = tx.new_id()
-    game = Game { title: new.title, river: new.river }
+    game = Game(new.title, new.river)
     state.games.insert(id, Private(tx.user_id, game))
-    Created(view(id, game)).respond()
+    Created(views.of_game(id, game)).respond()
   })
 }
 
@@ -39,5 +37,8 @@ fn explain(flaw: Flaw) -> error.Sentence {
 }
 
 fn show(caller: SignedIn<Text>, request: Request, id: Str) -> GameView {
-  database.read(request, state => view(id, access.viewer_for(state, caller, id).game(state)))
+  database.read(
+    request,
+    state => views.of_game(id, access.viewer_for(state, caller, id).game(state)),
+  )
 }

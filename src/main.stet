@@ -13,15 +13,19 @@ import server/saved_state
 import ./access
 import ./accounts
 import ./games
+import ./players
+import ./projects
 import ./state { database }
 
-// A game's rows can be read only for someone who is in it. That takes this claim and those in
-// access.stet.
-claim never uses private_rows.read_as except [access.viewer_for]
+// A game's rows can be read only for someone who is in it, apart from an invitation by whoever has
+// its code. That takes this claim and those in access.stet.
+claim never uses private_rows.read_as except [access.viewer_for, access.take_seat]
 
 fn add_routes(edit router: http.Router<Text>) {
   accounts.add_routes(edit router)
   games.add_routes(edit router)
+  players.add_routes(edit router)
+  projects.add_routes(edit router)
   router.health("/healthz", () => true)
 }
 

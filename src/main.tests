@@ -1,4 +1,6 @@
 // These tests run the real server on a simulated network, disk and clock.
+import json
+import tasks
 import server/access_test { Customer }
 import server/request_search
 import server/scenarios { TestClient, anonymous, as_user, day, kill, start, wait }
@@ -42,6 +44,138 @@ test "a game is started once for each idempotency key, even across a crash" with
   })
 }
 
+// Returns the new game's path.
+fn start_game(facilitator: TestClient) -> Text {
+  "/games/{facilitator.post("/games", new_game).text_at("id")}"
+}
+
+fn proposal(village: Str, work: Str) -> Text {
+  json.object().put("village", village).put("work", work).finish()
+}
+
+fn offer(village: Str, days: Int) -> Text {
+  json.object().put("village", village).put("days", days).finish()
+}
+
+test "a village gives its own project what it can, and a neighbor makes up the rest"
+    with scenarios {
+  with_server(() => {
+    ann = sign_up("ann")
+    game = start_game(ann)
+    projects = "{game}/years/1/projects"
+    expect ann.post(projects, proposal("Upton", "raise_bank")).int_at("days_given.Upton") == 25
+    expect ann.post(projects, proposal("Upton", "move_granary")).int_at("days_short") == 15
+    expect ann.post("{projects}/2/offers", offer("Ferry", 15)).int_at("days_short") == 0
+    expect ann.get(game).int_at("villages.1.free_days") == 15
+
+    expect ann.delete("{projects}/2").status() == 204
+    expect ann.get(game).int_at("villages.1.free_days") == 30
+  })
+}
+
+test "a refused request says why, and changes nothing" with scenarios {
+  with_server(() => {
+    ann = sign_up("ann")
+    game = start_game(ann)
+    expect ann.post("{game}/years/1/projects", proposal("Upton", "raise_bank")).status() == 201
+    before = ann.get(game).body
+    for (path, body, status, code) in [
+      ("1/projects", proposal("Upton", "raise_bank"), 409, "already_planned"),
+      ("1/projects", proposal("Nowhere", "raise_bank"), 400, "no_such_village"),
+      ("1/projects", `{"village":"Upton","work":"repair_bank","days":6}`, 409, "too_few_days"),
+      ("2/projects", proposal("Ferry", "raise_bank"), 409, "wrong_year"),
+      ("1/projects/1/offers", offer("Ferry", 1), 409, "too_many_days"),
+      ("1/projects/1/offers", offer("Ferry", -1), 400, "days"),
+      ("1/projects/2/offers", offer("Ferry", 1), 404, "not_found"),
+    ] {
+      reply = ann.post("{game}/years/{path}", body)
+      expect reply.status() == status and reply.contains(code)
+    }
+
+    expect ann.get(game).body == before
+  })
+}
+
+test "two offers at once can't spend the same days" with scenarios {
+  with_server(() => {
+    ann = sign_up("ann")
+    projects = "{start_game(ann)}/years/1/projects"
+    _ = ann.post(projects, `{"village":"Upton","work":"raise_bank","days":0}`)
+    _ = ann.post(projects, `{"village":"Lowfield","work":"raise_bank","days":0}`)
+    statuses = simulate(only: [], () => {
+      tasks.map_index(2, i => ann.post("{projects}/{i + 1}/offers", offer("Ferry", 20)).status())
+    })
+
+    expect statuses.sorted() == [200, 409]
+  })
+}
+
+// Returns the body with which a player takes the seat.
+fn invite(facilitator: TestClient, game: Str, village: Str) -> Text {
+  reply = facilitator.post("{game}/invitations", json.object().put("village", village).finish())
+  json.object().put("code", reply.text_at("code")).finish()
+}
+
+// Returns the player's id.
+fn seat(facilitator: TestClient, game: Str, player: TestClient, village: Str) -> Text {
+  player.post("{game}/players", invite(facilitator, game, village)).text_at("id")
+}
+
+test "a player decides for their own village, and no other" with scenarios {
+  with_server(() => {
+    (ann, bo, cy) = (sign_up("ann"), sign_up("bo"), sign_up("cy"))
+    game = start_game(ann)
+    projects = "{game}/years/1/projects"
+    _ = (seat(ann, game, bo, "Upton"), seat(ann, game, cy, "Ferry"))
+    expect cy.post(projects, proposal("Upton", "raise_bank")).status() == 403
+    expect bo.post(projects, `{"village":"Upton","work":"raise_bank","days":20}`).status() == 201
+    expect bo.post("{projects}/1/offers", offer("Ferry", 5)).status() == 403
+    expect cy.post("{projects}/1/offers", offer("Upton", 0)).status() == 403
+    expect cy.post("{projects}/1/offers", offer("Ferry", 5)).int_at("days_short") == 0
+    expect cy.delete("{projects}/1").status() == 403
+    expect bo.delete("{projects}/1").status() == 204
+  })
+}
+
+test "only the facilitator invites players, and one who leaves sees no more" with scenarios {
+  with_server(() => {
+    (ann, bo, cy) = (sign_up("ann"), sign_up("bo"), sign_up("cy"))
+    game = start_game(ann)
+    expect bo.get(game).status() == 404
+    (bo_id, cy_id) = (seat(ann, game, bo, "Upton"), seat(ann, game, cy, "Ferry"))
+    expect bo.get(game).status() == 200 and bo.get("{game}/players").int_at("players.size") == 2
+    expect bo.post("{game}/invitations", `{"village":"Ferry"}`).status() == 403
+    expect bo.delete("{game}/invitations").status() == 403
+    expect ann.post("{game}/invitations", `{"village":"Nowhere"}`).status() == 400
+
+    expect bo.delete("{game}/players/{cy_id}").status() == 403
+    expect bo.delete("{game}/players/{bo_id}").status() == 204
+    spare = invite(ann, game, "Upton")
+    expect ann.delete("{game}/players/{cy_id}").status() == 204
+    expect cy.post("{game}/players", spare).status() == 404
+    expect bo.get(game).status() == 404 and cy.get(game).status() == 404
+  })
+}
+
+test "an invitation seats one player, in its own game, unless it's withdrawn" with scenarios {
+  with_server(() => {
+    (ann, players) = (sign_up("ann"), [sign_up("bo"), sign_up("cy")])
+    game = start_game(ann)
+    withdrawn = invite(ann, game, "Upton")
+    expect ann.delete("{game}/invitations").status() == 204
+    expect players[0].post("{game}/players", withdrawn).status() == 404
+
+    code = invite(ann, game, "Upton")
+    expect ann.post("{game}/players", code).status() == 409
+    expect players[0].post("{start_game(ann)}/players", code).status() == 404
+    statuses = simulate(only: [], () => {
+      tasks.map_index(2, i => players[i].post("{game}/players", code).status())
+    })
+
+    expect statuses.sorted() == [201, 404]
+  })
+}
+
 test "an old session needs the password to delete the account" with scenarios {
   with_server(() => {
     ann = sign_up("ann")
@@ -51,26 +185,44 @@ test "an old session needs the password to delete the account" with scenarios {
   })
 }
 
-// A customer is a facilitator.
+// A customer is a facilitator and their players.
 fn set_up_customer(name: Str) -> Customer {
   (owner, spare) = (sign_up(name), log_in(name))
-  _ = owner.post("/games", new_game.replace("Workshop", "{name}'s workshop"))
-  Customer { people: [owner], leavers: [(spare, spare.new_request("POST", "/logout", ""))] }
+  (player, leaver) = (sign_up("{name}-player"), sign_up("{name}-leaver"))
+  id = owner.post("/games", new_game.replace("Workshop", "{name}'s workshop")).text_at("id")
+  (game, projects) = ("/games/{id}", "/games/{id}/years/1/projects")
+  _ = seat(owner, game, player, "Upton")
+  leaver_id = seat(owner, game, leaver, "Ferry")
+  _ = owner.post(projects, `{"village":"Upton","work":"raise_bank","days":20}`)
+  _ = owner.post("{projects}/1/offers", offer("Ferry", 2))
+  _ = owner.post(projects, proposal("Lowfield", "set_aside_wetland"))
+  _ = owner.post(projects, proposal("Lowfield", "repair_bank"))
+  Customer {
+    people: [owner, player],
+    leavers: [
+      (spare, spare.new_request("POST", "/logout", "")),
+      (leaver, owner.new_request("DELETE", "{game}/players/{leaver_id}", "")),
+    ],
+  }
 }
 
 test "each route keeps games apart" with scenarios {
   set_time_limit(5m)
-  access_test.run(with_server, set_up_customer)
+
+  // An invitation is meant to work for whoever holds its code.
+  access_test.run(with_server, set_up_customer, [:shared_input("POST /games/:id/players", "code")])
 }
 
 // This fails if a generated request breaks a rule in state.stet, causes a panic or gets a 500.
 test "no sequence of requests breaks a rule" (seed: request_search.Seed) with scenarios {
+  set_time_limit(3m)
   request_search.run(with_server, seed, set_up_customer)
 }
 
 test "nobody else can tell that Ann has a game" with scenarios {
   two_worlds.run(with_server, worlds => {
-    (ann, bo) = (set_up_customer("ann").people[0], set_up_customer("bo").people[0])
+    (ann, bo) = (sign_up("ann"), sign_up("bo"))
+    _ = start_game(bo)
     _ = worlds.secretly(
       owner: ann,
       outsiders: [bo, anonymous()],

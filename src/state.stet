@@ -4,9 +4,21 @@ import server/saved_state { Tx }
 import server/store
 import ./game { Game }
 
+// A player's place in a game.
+pub data Seat { player_name: Text, village: Text }
+
+// The right to take one seat.
+pub data Invitation { village: Text }
+
 // Every row's owner is its game's facilitator. Rows are opened only through access.stet.
 pub type State {
   pub games: store.Table<Text, Private<Game>, store.InMemory, GameIndexes> = store.Table(),
+
+  // By game and member.
+  pub seats: store.Table<(Text, Text), Private<Seat>, store.InMemory, SeatIndexes> = store.Table(),
+
+  // By game and the hash of a code.
+  pub invitations: store.Table<(Text, Text), Private<Invitation>> = store.Table(),
 }
 
 pub State is store.Tables
@@ -17,32 +29,87 @@ pub GameIndexes is store.Indexes<Text, Private<Game>> {
   fn add_keys(edit self, _id: Text, stored: Private<Game>) { @facilitator.add(stored.owner) }
 }
 
+pub data SeatIndexes { member: store.Index<Text> }
+
+pub SeatIndexes is store.Indexes<(Text, Text), Private<Seat>> {
+  fn add_keys(edit self, key: (Text, Text), _stored: Private<Seat>) { @member.add(key.1) }
+}
+
 pub const database = saved_state.Database<State>.new()
 
 pub fn State.is_facilitator(self, member: Str, game_id: Str) -> Bool {
   @games.get(game_id) is some(stored) and stored.owner == member
 }
 
-// Deletes a removed member's games. The library calls it as that member.
+pub fn State.is_in_game(self, member: Str, game_id: Str) -> Bool {
+  @is_facilitator(member, game_id) or @seats.has((game_id, member))
+}
+
+pub fn State.remove_game(edit self, id: Str) {
+  // A new table won't compile until it's listed here.
+  State { games: _, seats: _, invitations: _ } = self
+  @games.remove(id)
+  _ = @seats.remove_range(:under(id))
+  _ = @invitations.remove_range(:under(id))
+}
+
+// Deletes a removed member's games, and their seats in other people's. The library calls it as that
+// member.
 pub fn State.remove_member(edit self, edit tx: Tx, _member_id: Str) {
-  State { games: _ } = self  // A new table won't compile until it's listed here.
-  for id in @games.all_with_key(it => it.facilitator, tx.user_id).keys() { @games.remove(id) }
+  for id in @games.all_with_key(it => it.facilitator, tx.user_id).keys() { @remove_game(id) }
+  for key in @seats.all_with_key(it => it.member, tx.user_id).keys() { @seats.remove(key) }
 }
 
 pub State is saved_state.Stored {
   keeps_members = true
 
   fn rules(before: State, after: State, edit tx: Tx) {
-    State { games } = after  // A new table won't compile until it's listed here.
+    // A new table won't compile until it's listed here.
+    State { games, seats, invitations } = after
 
     only_insiders = games.all_changes(before.games, (id, _, _) => {
-      before.is_facilitator(tx.user_id, id) or not before.games.has(id)
+      before.is_in_game(tx.user_id, id) or not before.games.has(id)
     })
 
     tx.guard_rule("only those in a game can change it", only_insiders)
 
-    true_owner = games.all_new_values(before.games, row => row.owner, id => id == tx.user_id)
-    tx.guard_rule("a game belongs to the member who started it", true_owner)
+    true_owner = games.all_changes(before.games, (_, old_row, new_row) => {
+      match (old_row?.owner, new_row?.owner) {
+        (none, some(owner)) | (some(owner), none) => owner == tx.user_id
+        (old_owner, new_owner) => old_owner == new_owner
+      }
+    })
+
+    tx.guard_rule("only its facilitator starts or deletes a game, and it stays theirs", true_owner)
+
+    facilitator_invites = invitations.all_changes(before.invitations, ((id, _), _, new_row) => {
+      new_row is none or before.is_facilitator(tx.user_id, id)
+    })
+
+    tx.guard_rule("only the facilitator invites players", facilitator_invites)
+
+    fairly_seated = seats.all_changes(before.seats, ((id, member), _, new_row) => {
+      if new_row is none {
+        member == tx.user_id or before.is_facilitator(tx.user_id, id)
+      } else {
+        member == tx.user_id and invitations.count_under(id) < before.invitations.count_under(id)
+      }
+    })
+
+    tx.guard_rule(
+      "a seat takes an invitation, and only its player or facilitator ends it",
+      fairly_seated,
+    )
+
+    has_room = invitations.all_changes(before.invitations, ((id, _), _, _) => {
+      seats.count_under(id) + invitations.count_under(id) <= 200
+    })
+
+    tx.guard_rule(
+      "a game has at most 200 players and invitations",
+      has_room,
+      message: "That game is full.",
+    )
 
     within_limit = games.all_new_values(
       before.games,

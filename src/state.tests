@@ -3,13 +3,32 @@
 import ./samples { four_villages }
 
 fn add_game(edit state: State, facilitator: Str, id: Str) {
-  state.games.put(id, Private(facilitator, Game { title: "Workshop", river: four_villages() }))
+  state.games.put(id, Private(facilitator, Game("Workshop", four_villages())))
 }
 
-// Ann facilitates the game "g".
+fn add_seat(edit state: State, id: Str, member: Str) {
+  state.seats.put((id, member), Private("ann", Seat { player_name: member, village: "Upton" }))
+}
+
+fn add_invitation(edit state: State, hash: Str) {
+  state.invitations.put(("g", hash), Private("ann", Invitation { village: "Upton" }))
+}
+
+fn seat_eve(edit state: State) {
+  state.invitations.remove(("g", "unused"))
+  add_seat(edit state, "g", "eve")
+}
+
+fn rename_game(edit state: State) {
+  state.games.put("g", Private("ann", Game("New", four_villages())))
+}
+
+// Ann facilitates the game "g", and Bo and Cy play in it.
 fn with_one_game() -> State {
   var state = State {}
   add_game(edit state, "ann", "g")
+  for member in ["bo", "cy"] { add_seat(edit state, "g", member) }
+  add_invitation(edit state, "unused")
   state
 }
 
@@ -22,14 +41,33 @@ fn is_allowed(user_id: Str, make_edit: fn(edit State)) -> Bool {
 }
 
 test "only those in a game can change it" {
-  expect is_allowed("ann", state => state.games.remove("g"))
-  expect not is_allowed("eve", state => state.games.remove("g"))
-  expect not is_allowed("eve", state => add_game(edit state, "eve", "g"))
+  expect is_allowed(each("ann", "bo"), rename_game)
+  expect not is_allowed("eve", rename_game)
 }
 
-test "a game belongs to the member who started it" {
+test "only its facilitator starts or deletes a game, and it stays theirs" {
   expect is_allowed("eve", state => add_game(edit state, "eve", "h"))
   expect not is_allowed("eve", state => add_game(edit state, "ann", "h"))
+  expect is_allowed("ann", state => state.remove_game("g"))
+  expect not is_allowed(each("bo", "eve"), state => state.games.remove("g"))
+  expect not is_allowed(each("ann", "bo", "eve"), state => add_game(edit state, "bo", "g"))
+}
+
+test "only the facilitator invites players" {
+  expect is_allowed("ann", state => add_invitation(edit state, "new"))
+  expect not is_allowed(each("bo", "eve"), state => add_invitation(edit state, "new"))
+}
+
+test "a seat takes an invitation, and only its player or facilitator ends it" {
+  expect is_allowed("eve", seat_eve) and not is_allowed("ann", seat_eve)
+  expect not is_allowed(each("ann", "eve"), state => add_seat(edit state, "g", "eve"))
+  expect is_allowed(each("ann", "bo"), state => state.seats.remove(("g", "bo")))
+  expect not is_allowed("cy", state => state.seats.remove(("g", "bo")))
+}
+
+test "a game has at most 200 players and invitations" {
+  expect is_allowed("ann", state => for i in 3..200 { add_invitation(edit state, "{i}") })
+  expect not is_allowed("ann", state => for i in 3..201 { add_invitation(edit state, "{i}") })
 }
 
 test "a facilitator has at most 100 games" {
@@ -37,9 +75,11 @@ test "a facilitator has at most 100 games" {
   expect not is_allowed("ann", state => for i in 1..101 { add_game(edit state, "ann", "{i}") })
 }
 
-test "a removed member's games are deleted, and nobody else's are" {
+test "a removed member's games and seats are deleted, and nobody else's are" {
   var state = with_one_game(), tx = saved_state.fake_tx("ann", Moment.epoch())
   add_game(edit state, "eve", "h")
+  for member in ["ann", "bo"] { add_seat(edit state, "h", member) }
   state.remove_member(edit tx, "ann")
-  expect state.games.all().keys() == ["h"]
+  expect state.games.all().keys() == ["h"] and state.seats.all().keys() == [("h", "bo")]
+  expect state.invitations.size() == 0
 }

@@ -1,0 +1,64 @@
+// What a game looks like in a response. These have their own types, so that a field that's added to
+// a stored game isn't sent by accident.
+import json { Json }
+import ./game { Game }
+import ./plan { Project }
+import ./river { River, Village }
+import ./works { Work }
+
+pub data ProjectView is Json {
+  number: Int,
+  village: Text,
+  work: Work,
+  days_needed: Int,
+  days_short: Int,
+  days_given: Map<Text, Int>,
+}
+
+pub fn of_project(project: Project) -> ProjectView {
+  var days_given = Map<Text, Int>()
+  for village, days in project.days_given {
+    if days > 0 { days_given[village] = days }
+  }
+
+  ProjectView {
+    number: project.number,
+    village: project.village,
+    work: project.work,
+    days_needed: project.days_needed,
+    days_short: project.days_short(),
+    days_given,
+  }
+}
+
+// `possible_works` has the days that each would take.
+pub data Standing { name: Text, free_days: Int, possible_works: Map<Text, Int> }
+
+fn standing(game: Game, village: Village) -> Standing {
+  possible = Work.all.filter(work => work.obstacle(village) is none)
+  Standing {
+    name: village.name,
+    free_days: game.plan.free_days(village.name) catch _ { panic("a plan has every village") },
+    possible_works: Map.of(possible, work => (work.name, work.days_needed(village))),
+  }
+}
+
+pub data GameView is Json {
+  id: Text,
+  title: Text,
+  year: Int,
+  river: River,
+  villages: List<Standing>,
+  projects: List<ProjectView>,
+}
+
+pub fn of_game(id: Str, game: Game) -> GameView {
+  GameView {
+    id,
+    title: game.title,
+    year: game.year,
+    river: game.river,
+    villages: game.river.villages().map(village => standing(game, village)),
+    projects: game.plan.projects.map(project => of_project(project)),
+  }
+}
