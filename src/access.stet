@@ -6,7 +6,7 @@ import sha256
 import server/http
 import server/private_rows { Private, Reader }
 import server/saved_state { Tx }
-import ./game { Game }
+import ./game { Game, PastYear }
 import ./state { Invitation, Seat, State }
 
 type Role = facilitator | player(village: Text)
@@ -63,6 +63,19 @@ pub fn Viewer.game(self, state: State) -> Game {
 
 pub fn Viewer.save(self, edit state: State, take game: Game) {
   state.games.put(@game_id, Private(@reader.owner, game))
+}
+
+pub fn Viewer.past_year(self, state: State, year: Int) -> PastYear {
+  error.found(error.found(state.past_years.get((@game_id, year))).read(@reader))
+}
+
+pub fn Viewer.record(self, edit state: State, year: Int, take past: PastYear) {
+  state.past_years.insert((@game_id, year), Private(@reader.owner, past))
+}
+
+// The seed foretells every flood, so players don't see it.
+pub fn Viewer.seed_of(self, game: Game) -> Int? {
+  if @role is :facilitator { game.seed } else { none }
 }
 
 // Each player's member id and seat.

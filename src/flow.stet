@@ -6,6 +6,10 @@ import ./weather { Flood }
 // Where a flood's water went. There's a shore for each village, from upstream to downstream.
 pub data Run { entered: Int, passed_downstream: Int, shores: List<Shore> }
 
+pub fn Run.shore_of(self, village: Str) -> read Shore {
+  @shores.first_where(shore => shore.village.name == village) else panic("a run has every village")
+}
+
 pub spec fn water_entering(river: River, flood: Flood) -> Int {
   river.reaches.sum(reach => water_joining(reach, flood))
 }

@@ -16,6 +16,7 @@ import ./games
 import ./players
 import ./projects
 import ./state { database }
+import ./years
 
 // A game's rows can be read only for someone who is in it, apart from an invitation by whoever has
 // its code. That takes this claim and those in access.stet.
@@ -26,6 +27,7 @@ fn add_routes(edit router: http.Router<Text>) {
   games.add_routes(edit router)
   players.add_routes(edit router)
   projects.add_routes(edit router)
+  years.add_routes(edit router)
   router.health("/healthz", () => true)
 }
 

@@ -18,7 +18,7 @@ fn log_in(name: Str) -> TestClient {
     .with_login(anonymous().post("/login", "name={name}&password={name}+password", :form))
 }
 
-const new_game = "\{\"title\":\"Workshop\",\"river\":{samples.river_json}}"
+const new_game = "\{\"title\":\"Workshop\",\"seed\":7,\"river\":{samples.river_json}}"
 
 test "a facilitator's river is kept, with its defaults filled in" with scenarios {
   with_server(() => {
@@ -176,6 +176,59 @@ test "an invitation seats one player, in its own game, unless it's withdrawn" wi
   })
 }
 
+test "the facilitator sends the flood, and every player reads the same report" with scenarios {
+  with_server(() => {
+    (ann, bo) = (sign_up("ann"), sign_up("bo"))
+    game = start_game(ann)
+    _ = seat(ann, game, bo, "Upton")
+    expect ann.get(game).int_at("seed") == 7 and not bo.get(game).contains("seed")
+    _ = bo.post("{game}/years/1/projects", proposal("Upton", "raise_bank"))
+    expect bo.post("{game}/years/1/flood", "").status() == 403
+    expect bo.get("{game}/years/1/report").status() == 404
+
+    report = ann.post("{game}/years/1/flood", "")
+    expect report.int_at("water.entered") == 5_200 * (51 + 76 + 102 + 128 + 102 + 76 + 51) / 100
+    expect report.int_at("water.entered")
+      == ["stored", "soaked_up", "passed_downstream"].sum(part => report.int_at("water.{part}"))
+    expect report.text_at("built.0.harmed.0.village") == "Ferry"
+    expect report.int_at("built.0.harmed.0.losses_with") == report.int_at("villages.1.lost")
+    expect bo.post("{game}/years/1/projects", proposal("Upton", "repair_bank")).status() == 409
+
+    expect ann.post("{game}/years/2/flood", "").status() == 201
+    kill()
+    start([])
+    expect bo.get("{game}/years/1/report").body == report.body
+  })
+}
+
+test "a year's flood comes once, and builds a racing project only if that was accepted"
+    with scenarios {
+  with_server(() => {
+    ann = sign_up("ann")
+    game = start_game(ann)
+    calls = [("flood", ""), ("flood", ""), ("projects", proposal("Upton", "raise_bank"))]
+    statuses = simulate(only: [], () => {
+      tasks.map_index(3, i => ann.post("{game}/years/1/{calls[i].0}", calls[i].1).status())
+    })
+
+    expect statuses[..2].sorted() == [201, 409]
+    built = ann.get("{game}/years/1/report").int_at("built.size")
+    expect (statuses[2], built) is (201, 1) | (409, 0)
+    expect ann.get(game).int_at("year") == 2 and ann.get(game).int_at("projects.size") == 0
+  })
+}
+
+test "whatever fails, a year ends together with its report or not at all" with scenarios {
+  with_server(() => {
+    ann = sign_up("ann")
+    game = start_game(ann)
+    reply = simulate(() => ann.post("{game}/years/1/flood", ""))
+    (year, report) = (ann.get(game).int_at("year"), ann.get("{game}/years/1/report"))
+    expect (year, report.status()) is (1, 404) | (2, 200)
+    if reply.end is :status(201) { expect report.body == reply.body }
+  })
+}
+
 test "an old session needs the password to delete the account" with scenarios {
   with_server(() => {
     ann = sign_up("ann")
@@ -190,7 +243,8 @@ fn set_up_customer(name: Str) -> Customer {
   (owner, spare) = (sign_up(name), log_in(name))
   (player, leaver) = (sign_up("{name}-player"), sign_up("{name}-leaver"))
   id = owner.post("/games", new_game.replace("Workshop", "{name}'s workshop")).text_at("id")
-  (game, projects) = ("/games/{id}", "/games/{id}/years/1/projects")
+  (game, projects) = ("/games/{id}", "/games/{id}/years/2/projects")
+  _ = owner.post("{game}/years/1/flood", "")
   _ = seat(owner, game, player, "Upton")
   leaver_id = seat(owner, game, leaver, "Ferry")
   _ = owner.post(projects, `{"village":"Upton","work":"raise_bank","days":20}`)

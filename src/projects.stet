@@ -70,10 +70,7 @@ fn change_plan(
   database.write(request, caller, (state, _) => {
     viewer = access.viewer_for(state, caller, id)
     var game = viewer.game(state)
-    if year != game.year {
-      fail error.conflict("It's year {game.year}.", code: "wrong_year")
-    }
-
+    game.check_open(year)
     response = change(edit game, viewer) catch Refusal(refusal) { fail explain(refusal) }
     viewer.save(edit state, game)
     response

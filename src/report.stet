@@ -1,22 +1,33 @@
 // Runs a year's flood, and reruns it without each new work to find what that work changed.
+import json { Json }
 import ./flow { Run }
-import ./harvest
+import ./harvest { Losses }
 import ./plan { Project }
 import ./river { River }
+import ./shore { Shore }
 import ./weather { Flood }
 import ./works
 
 // What a village lost in the real flood, and in the rerun without one project.
-pub data Effect { village: Text, losses_with: Int, losses_without: Int }
+pub data Effect is Json { village: Text, losses_with: Int, losses_without: Int }
 
-// The villages whose losses a project raised, and those whose losses it lowered.
-pub data Finding { project: Project, harmed: List<Effect>, spared: List<Effect> }
+// `harmed` is the villages whose losses a project raised, and `spared` those whose losses it
+// lowered.
+pub data Finding {
+  project: Project,
+  harmed: List<Effect>,
+  spared: List<Effect>,
+  harvest_given_up: Int,  // by its own village
+}
+
+// One village's year.
+pub data Account { harvest: Int, losses: Losses, losses_with_no_works: Int }
 
 pub data Report {
   flood: Flood,
   run: Run,
-  findings: List<Finding>,  // one for each project that was built
-  losses_with_no_works: Map<Text, Int>,
+  findings: List<Finding>,       // one for each project that was built
+  accounts: Map<Text, Account>,  // by village
 }
 
 // `river` is as it stood before this year's works.
@@ -31,9 +42,18 @@ fn run_without(river: River, built: [Project], flood: Flood, project: Project) -
 }
 
 fn losses_in(run: Run, village: Str) -> Int {
-  shore = run.shores.first_where(shore => shore.village.name == village)
-    else panic("every run has every village")
+  shore = run.shore_of(village)
   harvest.losses(shore.village, shore.deepest).total()
+}
+
+fn harvest_in(run: Run, village: Str) -> Int { harvest.expected(run.shore_of(village).village) }
+
+fn account(shore: Shore, untouched: Run) -> Account {
+  Account {
+    harvest: harvest.expected(shore.village),
+    losses: harvest.losses(shore.village, shore.deepest),
+    losses_with_no_works: losses_in(untouched, shore.village.name),
+  }
 }
 
 pub fn make(river: River, built: [Project], flood: Flood) -> Report {
@@ -62,11 +82,10 @@ pub fn make(river: River, built: [Project], flood: Flood) -> Report {
 
   run = run_with(river, built, flood)
   untouched = run_with(river, [], flood)
-  names = river.villages().map(village => village.name)
   Report {
     flood,
     findings: built.map(project => examine(river, built, flood, run, project)),
-    losses_with_no_works: Map.of(names, name => (name, losses_in(untouched, name))),
+    accounts: Map.of(run.shores, shore => (shore.village.name, account(shore, untouched))),
     run,
   }
 }
@@ -104,5 +123,6 @@ fn examine(river: River, built: [Project], flood: Flood, run: Run, project: Proj
     project,
     harmed: effects.filter(effect => effect.losses_without < effect.losses_with),
     spared: effects.filter(effect => effect.losses_without > effect.losses_with),
+    harvest_given_up: harvest_in(rerun, project.village) - harvest_in(run, project.village),
   }
 }

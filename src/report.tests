@@ -17,7 +17,7 @@ test "a raised bank spares its village, and is blamed across the river and downs
   expect names(report.findings[0].spared) == ["Upton"]
   expect names(report.findings[0].harmed) == ["Ferry", "Lowfield", "Millbrook"]
   for effect in report.findings[0].harmed {
-    expect report.losses_with_no_works.get(effect.village) == effect.losses_without
+    expect report.accounts.get(effect.village)?.losses_with_no_works == effect.losses_without
   }
 }
 
@@ -31,6 +31,7 @@ test "a wetland spares everyone, and a granary only its own village" {
   [wetland, granary] = make(four_villages(), built, large).findings else panic("two were built")
   expect wetland.spared.size == 4 and wetland.harmed.is_empty()
   expect names(granary.spared) == ["Lowfield"] and granary.harmed.is_empty()
+  expect wetland.harvest_given_up == 30 and granary.harvest_given_up == 10
 }
 
 test "a repair is blamed for the water that a break would have let out" {
@@ -52,7 +53,7 @@ test "two banks that would each have drowned a village alone are neither of them
   river.reaches[1].villages[0].bank_height = 138
   built = projects([("Upton", :raise_bank), ("Ferry", :raise_bank)])
   report = make(river, built, large)
-  expect report.losses_with_no_works.get("Lowfield") is some(lost) and lost < 200
+  expect report.accounts.get("Lowfield")?.losses_with_no_works is some(lost) and lost < 200
   expect losses_in(report.run, "Lowfield") == 200
   for finding in report.findings { expect not names(finding.harmed).has("Lowfield") }
 }

@@ -1,5 +1,6 @@
 // What one village's side of the river does with the water, during one flood.
 import json { Json }
+import server/store
 import ./river { Village, Wear }
 
 // How many centimeters of standing water sink into the ground each day.
@@ -42,6 +43,8 @@ pub type Shore {
 
   // A village stays dry unless its bank spilled.
   claim if every day in @days { day.spilled == 0 } { @on_fields == 0 and @deepest == 0 }
+
+pub Shore is store.Row
 
 pub fn Shore.new(village: Village) -> Shore { Shore { village, bank_height: village.bank_height } }
 

@@ -2,7 +2,7 @@
 import server/private_rows { Private }
 import server/saved_state { Tx }
 import server/store
-import ./game { Game }
+import ./game { Game, PastYear }
 
 // A player's place in a game.
 pub data Seat { player_name: Text, village: Text }
@@ -19,6 +19,9 @@ pub type State {
 
   // By game and the hash of a code.
   pub invitations: store.Table<(Text, Text), Private<Invitation>> = store.Table(),
+
+  // By game and year.
+  pub past_years: store.Table<(Text, Int), Private<PastYear>> = store.Table(),
 }
 
 pub State is store.Tables
@@ -47,10 +50,11 @@ pub fn State.is_in_game(self, member: Str, game_id: Str) -> Bool {
 
 pub fn State.remove_game(edit self, id: Str) {
   // A new table won't compile until it's listed here.
-  State { games: _, seats: _, invitations: _ } = self
+  State { games: _, seats: _, invitations: _, past_years: _ } = self
   @games.remove(id)
   _ = @seats.remove_range(:under(id))
   _ = @invitations.remove_range(:under(id))
+  _ = @past_years.remove_range(:under(id))
 }
 
 // Deletes a removed member's games, and their seats in other people's. The library calls it as that
@@ -65,7 +69,7 @@ pub State is saved_state.Stored {
 
   fn rules(before: State, after: State, edit tx: Tx) {
     // A new table won't compile until it's listed here.
-    State { games, seats, invitations } = after
+    State { games, seats, invitations, past_years } = after
 
     only_insiders = games.all_changes(before.games, (id, _, _) => {
       before.is_in_game(tx.user_id, id) or not before.games.has(id)
@@ -99,6 +103,19 @@ pub State is saved_state.Stored {
     tx.guard_rule(
       "a seat takes an invitation, and only its player or facilitator ends it",
       fairly_seated,
+    )
+
+    history_is_fixed = past_years.all_changes(before.past_years, ((id, _), old_row, new_row) => {
+      if old_row is none {
+        before.is_facilitator(tx.user_id, id)
+      } else {
+        new_row is none and not games.has(id)
+      }
+    })
+
+    tx.guard_rule(
+      "the facilitator ends a year, and its report lasts as long as the game",
+      history_is_fixed,
     )
 
     has_room = invitations.all_changes(before.invitations, ((id, _), _, _) => {

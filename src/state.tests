@@ -1,9 +1,10 @@
 // These tests break each rule in `State.rules` on purpose. The routes never do, so nothing else
 // would notice if a rule were weakened or removed.
 import ./samples { four_villages }
+import ./weather
 
 fn add_game(edit state: State, facilitator: Str, id: Str) {
-  state.games.put(id, Private(facilitator, Game("Workshop", four_villages())))
+  state.games.put(id, Private(facilitator, Game("Workshop", 7, four_villages())))
 }
 
 fn add_seat(edit state: State, id: Str, member: Str) {
@@ -14,13 +15,18 @@ fn add_invitation(edit state: State, hash: Str) {
   state.invitations.put(("g", hash), Private("ann", Invitation { village: "Upton" }))
 }
 
+fn add_past_year(edit state: State, year: Int, seed: weather.Seed) {
+  var game = Game("Workshop", seed, four_villages())
+  state.past_years.put(("g", year), Private("ann", game.end_year()))
+}
+
 fn seat_eve(edit state: State) {
   state.invitations.remove(("g", "unused"))
   add_seat(edit state, "g", "eve")
 }
 
 fn rename_game(edit state: State) {
-  state.games.put("g", Private("ann", Game("New", four_villages())))
+  state.games.put("g", Private("ann", Game("New", 7, four_villages())))
 }
 
 // Ann facilitates the game "g", and Bo and Cy play in it.
@@ -29,6 +35,7 @@ fn with_one_game() -> State {
   add_game(edit state, "ann", "g")
   for member in ["bo", "cy"] { add_seat(edit state, "g", member) }
   add_invitation(edit state, "unused")
+  add_past_year(edit state, 1, 7)
   state
 }
 
@@ -65,6 +72,13 @@ test "a seat takes an invitation, and only its player or facilitator ends it" {
   expect not is_allowed("cy", state => state.seats.remove(("g", "bo")))
 }
 
+test "the facilitator ends a year, and its report lasts as long as the game" {
+  expect is_allowed("ann", state => add_past_year(edit state, 2, 7))
+  expect not is_allowed("bo", state => add_past_year(edit state, 2, 7))
+  expect not is_allowed("ann", state => add_past_year(edit state, 1, 8))
+  expect not is_allowed("ann", state => state.past_years.remove(("g", 1)))
+}
+
 test "a game has at most 200 players and invitations" {
   expect is_allowed("ann", state => for i in 3..200 { add_invitation(edit state, "{i}") })
   expect not is_allowed("ann", state => for i in 3..201 { add_invitation(edit state, "{i}") })
@@ -81,5 +95,5 @@ test "a removed member's games and seats are deleted, and nobody else's are" {
   for member in ["ann", "bo"] { add_seat(edit state, "h", member) }
   state.remove_member(edit tx, "ann")
   expect state.games.all().keys() == ["h"] and state.seats.all().keys() == [("h", "bo")]
-  expect state.invitations.size() == 0
+  expect state.invitations.size() == 0 and state.past_years.size() == 0
 }

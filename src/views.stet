@@ -1,6 +1,7 @@
 // What a game looks like in a response. These have their own types, so that a field that's added to
 // a stored game isn't sent by accident.
 import json { Json }
+import ./access { Viewer }
 import ./game { Game }
 import ./plan { Project }
 import ./river { River, Village }
@@ -32,12 +33,13 @@ pub fn of_project(project: Project) -> ProjectView {
 }
 
 // `possible_works` has the days that each would take.
-pub data Standing { name: Text, free_days: Int, possible_works: Map<Text, Int> }
+pub data Standing { name: Text, sacks: Int, free_days: Int, possible_works: Map<Text, Int> }
 
 fn standing(game: Game, village: Village) -> Standing {
   possible = Work.all.filter(work => work.obstacle(village) is none)
   Standing {
     name: village.name,
+    sacks: game.sacks.get(village.name) else 0,
     free_days: game.plan.free_days(village.name) catch _ { panic("a plan has every village") },
     possible_works: Map.of(possible, work => (work.name, work.days_needed(village))),
   }
@@ -46,17 +48,23 @@ fn standing(game: Game, village: Village) -> Standing {
 pub data GameView is Json {
   id: Text,
   title: Text,
+  seed: Int?,
+  your_village: Text?,
   year: Int,
+  is_over: Bool,
   river: River,
   villages: List<Standing>,
   projects: List<ProjectView>,
 }
 
-pub fn of_game(id: Str, game: Game) -> GameView {
+pub fn of_game(id: Str, game: Game, viewer: Viewer) -> GameView {
   GameView {
     id,
     title: game.title,
+    seed: viewer.seed_of(game),
+    your_village: viewer.village(),
     year: game.year,
+    is_over: game.is_over(),
     river: game.river,
     villages: game.river.villages().map(village => standing(game, village)),
     projects: game.plan.projects.map(project => of_project(project)),

@@ -1,0 +1,83 @@
+// What a year's report looks like in a response.
+import json { Json }
+import ./flow { Run }
+import ./game { PastYear }
+import ./harvest { Losses }
+import ./report { Effect, Finding, Report }
+import ./shore { Breach, Day, Shore }
+import ./views { ProjectView }
+
+pub data ReportView is Json {
+  year: Int,
+  strength_by_day: List<Int>,
+  water: Water,
+  villages: List<VillageYear>,
+  built: List<BuiltProject>,
+  lapsed: List<ProjectView>,
+}
+
+pub fn of(year: Int, past: PastYear) -> ReportView {
+  ReportView {
+    year,
+    strength_by_day: past.report.flood.strength_by_day.map(strength => Int(strength)),
+    water: water(past.report.run),
+    villages: past.report.run.shores.map(shore => village_year(past.report, shore)),
+    built: past.report.findings.map(finding => built_project(finding)),
+    lapsed: past.lapsed.map(project => views.of_project(project)),
+  }
+}
+
+pub data Water { entered: Int, stored: Int, soaked_up: Int, passed_downstream: Int }
+
+fn water(run: Run) -> Water {
+  claim result.entered == run.entered and result.passed_downstream == run.passed_downstream
+  claim result.stored + result.soaked_up == run.shores.sum(shore => shore.taken())
+
+  Water {
+    entered: run.entered,
+    stored: run.shores.sum(shore => shore.stored()),
+    soaked_up: run.shores.sum(shore => shore.soaked),
+    passed_downstream: run.passed_downstream,
+  }
+}
+
+pub data VillageYear {
+  name: Text,
+  harvest: Int,
+  lost: Int,
+  losses: Losses,
+  lost_with_no_new_works: Int,
+  deepest: Int,
+  breach: Breach?,
+  days: List<Day>,
+}
+
+fn village_year(report: Report, shore: Shore) -> VillageYear {
+  account = report.accounts[shore.village.name]
+  VillageYear {
+    name: shore.village.name,
+    harvest: account.harvest,
+    lost: account.losses.total(),
+    losses: account.losses,
+    lost_with_no_new_works: account.losses_with_no_works,
+    deepest: shore.deepest,
+    breach: shore.breach,
+    days: shore.days,
+  }
+}
+
+pub data BuiltProject {
+  project: ProjectView,
+  harvest_given_up: Int,
+  spared: List<Effect>,
+  harmed: List<Effect>,
+}
+
+fn built_project(finding: Finding) -> BuiltProject {
+  BuiltProject {
+    project: views.of_project(finding.project),
+    harvest_given_up: finding.harvest_given_up,
+    spared: finding.spared,
+    harmed: finding.harmed,
+  }
+}
