@@ -192,6 +192,10 @@ test "the facilitator sends the flood, and every player reads the same report" w
       == ["stored", "soaked_up", "passed_downstream"].sum(part => report.int_at("water.{part}"))
     expect report.text_at("built.0.harmed.0.village") == "Ferry"
     expect report.int_at("built.0.harmed.0.losses_with") == report.int_at("villages.1.lost")
+    expect report.text_at("villages.0.lowered_by.0.work") == "raise_bank"
+    expect report.text_at("villages.1.raised_by.0.village") == "Upton"
+    expect report.int_at("villages.0.raised_by.size") == 0
+    expect report.text_at("who_paid.0").starts_with("Upton's higher bank saved Upton")
     expect bo.post("{game}/years/1/projects", proposal("Upton", "repair_bank")).status() == 409
 
     expect ann.post("{game}/years/2/flood", "").status() == 201

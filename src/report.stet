@@ -126,3 +126,32 @@ fn examine(river: River, built: [Project], flood: Flood, run: Run, project: Proj
     harvest_given_up: harvest_in(rerun, project.village) - harvest_in(run, project.village),
   }
 }
+
+pub fn Effect.sacks(self) -> Int { (@losses_with - @losses_without).abs() }
+
+// A project, and by how much it changed one village's losses.
+pub data Cause { project: Project, sacks: Int }
+
+// The projects that raised this village's losses, with the largest first.
+pub fn Report.blamed_by(self, village: Str) -> List<Cause> {
+  claim every cause in result {
+    any finding in @findings {
+      finding.project == cause.project
+        and any effect in finding.harmed { effect.village == village }
+    }
+  }
+
+  causes = @findings.filter_map(finding => cause_among(finding.harmed, finding.project, village))
+  causes.sorted_by(cause => -cause.sacks)
+}
+
+// The projects that lowered them.
+pub fn Report.thanked_by(self, village: Str) -> List<Cause> {
+  causes = @findings.filter_map(finding => cause_among(finding.spared, finding.project, village))
+  causes.sorted_by(cause => -cause.sacks)
+}
+
+fn cause_among(effects: [Effect], project: Project, village: Str) -> Cause? {
+  effect = try effects.first_where(each => each.village == village)
+  Cause { project, sacks: effect.sacks() }
+}

@@ -3,12 +3,15 @@ import json { Json }
 import ./flow { Run }
 import ./game { PastYear }
 import ./harvest { Losses }
-import ./report { Effect, Finding, Report }
+import ./report { Cause, Effect, Finding, Report }
 import ./shore { Breach, Day, Shore }
+import ./story
 import ./views { ProjectView }
+import ./works { Work }
 
 pub data ReportView is Json {
   year: Int,
+  who_paid: List<Text>,
   strength_by_day: List<Int>,
   water: Water,
   villages: List<VillageYear>,
@@ -19,6 +22,7 @@ pub data ReportView is Json {
 pub fn of(year: Int, past: PastYear) -> ReportView {
   ReportView {
     year,
+    who_paid: past.report.findings.map(finding => story.who_paid(finding)),
     strength_by_day: past.report.flood.strength_by_day.map(strength => Int(strength)),
     water: water(past.report.run),
     villages: past.report.run.shores.map(shore => village_year(past.report, shore)),
@@ -41,8 +45,22 @@ fn water(run: Run) -> Water {
   }
 }
 
+pub data CauseView { project: Int, village: Text, work: Work, sacks: Int }
+
+fn cause_views(causes: [Cause]) -> List<CauseView> {
+  causes.map(cause => CauseView {
+    project: cause.project.number,
+    village: cause.project.village,
+    work: cause.project.work,
+    sacks: cause.sacks,
+  })
+}
+
 pub data VillageYear {
   name: Text,
+  story: Text,
+  raised_by: List<CauseView>,
+  lowered_by: List<CauseView>,
   harvest: Int,
   lost: Int,
   losses: Losses,
@@ -56,6 +74,9 @@ fn village_year(report: Report, shore: Shore) -> VillageYear {
   account = report.accounts[shore.village.name]
   VillageYear {
     name: shore.village.name,
+    story: story.for_village(report, shore),
+    raised_by: cause_views(report.blamed_by(shore.village.name)),
+    lowered_by: cause_views(report.thanked_by(shore.village.name)),
     harvest: account.harvest,
     lost: account.losses.total(),
     losses: account.losses,
