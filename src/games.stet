@@ -1,4 +1,4 @@
-// The routes for starting games and looking at them.
+// The routes for starting, finding and deleting games.
 import error
 import json { Json }
 import server/http { Created, Reply, Request, Response, SignedIn }
@@ -13,7 +13,9 @@ import ./weather { Seed, max_seed }
 
 pub fn add_routes(edit router: http.Router<Text>) {
   router.write("POST /games", create)
+  router.read("GET /games", list)
   router.read("GET /games/:id", show)
+  router.write("DELETE /games/:id", delete)
 }
 
 data NewGame is Json { title: Title, river: River, seed: Seed? = none }
@@ -41,5 +43,30 @@ fn show(caller: SignedIn<Text>, request: Request, id: Str) -> GameView {
   database.read(request, state => {
     viewer = access.viewer_for(state, caller, id)
     views.of_game(id, viewer.game(state), viewer)
+  })
+}
+
+data Listed is Json { id: Text, title: Text, year: Int, your_village: Text? }
+data GameList is Json { games: List<Listed> }
+
+// The games that the caller facilitates, and then those that they play in.
+fn list(caller: SignedIn<Text>, request: Request) -> GameList {
+  database.read(request, state => {
+    var games = List<Listed>()
+    for id in state.games_of(caller.id) {
+      viewer = access.viewer_for(state, caller, id)
+      game = viewer.game(state)
+      games.push(Listed { id, title: game.title, year: game.year, your_village: viewer.village() })
+    }
+
+    GameList { games }
+  })
+}
+
+fn delete(caller: SignedIn<Text>, request: Request, id: Str) -> Response {
+  database.write(request, caller, (state, _) => {
+    access.viewer_for(state, caller, id).permit_facilitating()
+    state.remove_game(id)
+    http.empty(204)
   })
 }

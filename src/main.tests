@@ -3,7 +3,7 @@ import json
 import tasks
 import server/access_test { Customer }
 import server/request_search
-import server/scenarios { TestClient, anonymous, as_user, day, kill, start, wait }
+import server/scenarios { TestClient, anonymous, as_user, becomes_true, day, kill, start, wait }
 import server/two_worlds
 import ./samples
 
@@ -233,6 +233,25 @@ test "whatever fails, a year ends together with its report or not at all" with s
   })
 }
 
+test "people find their own games, until the facilitator deletes one or leaves" with scenarios {
+  with_server(() => {
+    (ann, bo) = (sign_up("ann"), sign_up("bo"))
+    games = [start_game(ann), start_game(ann), start_game(bo)]
+    for game in games[..2] {
+      _ = (seat(ann, game, bo, "Ferry"), ann.post("{game}/years/1/flood", ""))
+    }
+
+    expect ann.get("/games").int_at("games.size") == 2
+    expect bo.get("/games").int_at("games.size") == 3
+    expect bo.get("/games").text_at("games.1.your_village") == "Ferry"
+
+    expect bo.delete(games[0]).status() == 403 and ann.delete(games[0]).status() == 204
+    expect bo.get("{games[0]}/years/1/report").status() == 404
+    expect ann.delete("/me").status() == 204
+    expect becomes_true(1m, () => bo.get("/games").int_at("games.size") == 1)
+  })
+}
+
 test "an old session needs the password to delete the account" with scenarios {
   with_server(() => {
     ann = sign_up("ann")
@@ -281,10 +300,10 @@ test "nobody else can tell that Ann has a game" with scenarios {
   two_worlds.run(with_server, worlds => {
     (ann, bo) = (sign_up("ann"), sign_up("bo"))
     _ = start_game(bo)
-    _ = worlds.secretly(
-      owner: ann,
-      outsiders: [bo, anonymous()],
-      () => ann.post("/games", new_game),
-    )
+    secret =
+      worlds.secretly(owner: ann, outsiders: [bo, anonymous()], () => ann.post("/games", new_game))
+
+    project = "/games/{secret.text_at("id")}/years/1/projects/1"
+    _ = (bo.post("{project}/offers", offer("Ferry", 1)), bo.delete(project))
   })
 }

@@ -48,6 +48,11 @@ pub fn State.is_in_game(self, member: Str, game_id: Str) -> Bool {
   @is_facilitator(member, game_id) or @seats.has((game_id, member))
 }
 
+pub fn State.games_of(self, member: Str) -> List<Text> {
+  @games.all_with_key(it => it.facilitator, member).keys()
+    + @seats.all_with_key(it => it.member, member).keys().map(((id, _)) => id)
+}
+
 pub fn State.remove_game(edit self, id: Str) {
   // A new table won't compile until it's listed here.
   State { games: _, seats: _, invitations: _, past_years: _ } = self
@@ -126,6 +131,16 @@ pub State is saved_state.Stored {
       "a game has at most 200 players and invitations",
       has_room,
       message: "That game is full.",
+    )
+
+    few_seats = seats.all_changes(before.seats, ((_, member), _, _) => {
+      seats.count_by(it => it.member, member) <= 100
+    })
+
+    tx.guard_rule(
+      "a member plays in at most 100 games",
+      few_seats,
+      message: "You play in 100 games already. Leave one first.",
     )
 
     within_limit = games.all_new_values(

@@ -84,6 +84,16 @@ test "a game has at most 200 players and invitations" {
   expect not is_allowed("ann", state => for i in 3..201 { add_invitation(edit state, "{i}") })
 }
 
+test "a member plays in at most 100 games" {
+  (count, is_within) = each((99, true), (100, false))
+  var before = with_one_game(), tx = saved_state.fake_tx("eve", Moment.epoch())
+  for i in 0..count { add_seat(edit before, "{i}", "eve") }
+  var after = copy before
+  seat_eve(edit after)
+  saved_state.run_rules(before, after, edit tx)
+  expect (tx.broken_rule is none) == is_within
+}
+
 test "a facilitator has at most 100 games" {
   expect is_allowed("ann", state => for i in 1..100 { add_game(edit state, "ann", "{i}") })
   expect not is_allowed("ann", state => for i in 1..101 { add_game(edit state, "ann", "{i}") })
