@@ -7,7 +7,7 @@ test "a staffed work stays built, and one that's short of days lapses" {
   _ = (game.propose("Upton", :raise_bank, none), game.propose("Ferry", :raise_bank, 24))
   past = game.end_year()
   expect past.report.findings.size == 1 and past.lapsed.map(project => project.number) == [2]
-  expect game.river.villages().map(village => village.bank_height) == [200, 150, 150, 150]
+  expect game.river.villages().map(village => village.bank_height) == [180, 150, 150, 150]
   expect game.year == 2 and game.plan.projects.is_empty() and game.plan.free_days("Upton") == 30
 
   // It isn't new any more, so next year's report doesn't rerun it.

@@ -12,20 +12,20 @@ fn first_year() -> Report {
 test "a project's story says who was made safer, and who paid in each way" {
   [bank, wetland] = first_year().findings.map(finding => who_paid(finding)) else panic("two")
   expect bank
-    == "Upton's higher bank saved Upton 243 sacks. In flood losses, it cost Ferry 112 "
-      + "sacks, Millbrook 35 sacks and Lowfield 31 sacks. The work took 25 days from Upton."
+    == "Upton's higher bank saved Upton 217 sacks. In flood losses, it cost Ferry 89 "
+      + "sacks, Millbrook 28 sacks and Lowfield 25 sacks. The work took 25 days from Upton."
   expect wetland
-    == "Lowfield's new wetland saved Lowfield 54 sacks and Millbrook 29 sacks. The "
+    == "Lowfield's new wetland saved Lowfield 53 sacks and Millbrook 29 sacks. The "
       + "work took 19 days from Lowfield and 1 day from Millbrook. Lowfield gave up 30 sacks of its "
       + "harvest for it."
 }
 
 test "a village hears what raised its losses, and what lowered them" {
   year = first_year()
-  expect for_village(year, year.run.shore_of("Millbrook"))
-    == "Millbrook stood in 81 cm of water, "
-      + "and lost 343 sacks. Upton's higher bank raised its losses by 35 sacks. Lowfield's new "
-      + "wetland lowered its losses by 29 sacks. With none of this year's works, it would have lost "
+  expect for_village(year, year.run.shore_of("Lowfield"))
+    == "Lowfield stood in 79 cm of water, "
+      + "and lost 312 sacks. Upton's higher bank raised its losses by 25 sacks. Lowfield's new "
+      + "wetland lowered its losses by 53 sacks. With none of this year's works, it would have lost "
       + "336 sacks."
 }
 

@@ -5,7 +5,7 @@ import ./river { Height, River, Village, max_bank_height, max_wear }
 pub type Work = raise_bank | repair_bank | move_granary | set_aside_wetland
 pub Work is Json
 
-const bank_step = 50    // centimeters
+const bank_step = 30    // centimeters
 const wetland_step = 3  // fields
 
 // Returns the days that a work takes. A tall bank needs more earth for each step, so sooner or
@@ -15,7 +15,7 @@ pub fn Work.days_needed(self, village: Village) -> Int {
 
   match self {
     :raise_bank => 10 + village.bank_height / 10
-    :repair_bank => 10
+    :repair_bank => 5 + village.bank_height / 30
     :move_granary | :set_aside_wetland => 20
   }
 }

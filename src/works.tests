@@ -4,7 +4,7 @@ fn upton() -> Village { four_villages().reaches[0].villages[0] }
 
 test "a work changes its own village, and no other" {
   (work, wanted) = each(
-    (Work.raise_bank, Village { ..upton(), bank_height: 200 }),
+    (Work.raise_bank, Village { ..upton(), bank_height: 180 }),
     (Work.repair_bank, Village { ..upton(), bank_wear: 0 }),
     (Work.move_granary, Village { ..upton(), granary: :hill }),
     (Work.set_aside_wetland, Village { ..upton(), fields: 17, wetland: 3 }),
@@ -15,13 +15,15 @@ test "a work changes its own village, and no other" {
   expect river.villages()[0] == wanted and river.villages()[1..] == four_villages().villages()[1..]
 }
 
-test "a taller bank takes longer to raise" {
+test "a taller bank takes longer to raise, and to repair" {
+  expect Work.repair_bank.days_needed(upton()) == 10
+  expect Work.repair_bank.days_needed(Village { ..upton(), bank_height: 300 }) == 15
   expect Work.raise_bank.days_needed(upton()) == 25
   expect Work.raise_bank.days_needed(Village { ..upton(), bank_height: 250 }) == 35
 }
 
-expect Work.raise_bank.obstacle(Village { ..upton(), bank_height: 1_950 }) is none
-expect Work.raise_bank.obstacle(Village { ..upton(), bank_height: 1_951 }) == :bank_at_its_highest
+expect Work.raise_bank.obstacle(Village { ..upton(), bank_height: 1_970 }) is none
+expect Work.raise_bank.obstacle(Village { ..upton(), bank_height: 1_971 }) == :bank_at_its_highest
 expect Work.repair_bank.obstacle(Village { ..upton(), bank_wear: 0 }) == :bank_is_sound
 expect Work.set_aside_wetland.obstacle(Village { ..upton(), fields: 6 }) is none
 expect Work.set_aside_wetland.obstacle(Village { ..upton(), fields: 5 }) == :too_few_fields
