@@ -57,6 +57,8 @@ fn account(shore: Shore, untouched: Run) -> Account {
 }
 
 pub fn make(river: River, built: [Project], flood: Flood) -> Report {
+  claim identical(result.run, run_with(river, built, flood))
+
   // A project is blamed only where the rerun without it does less damage, and thanked only where
   // that does more.
   claim every finding in result.findings {
