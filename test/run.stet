@@ -1,5 +1,5 @@
-// Runs the built server, with real sockets and files. It gets the program's path in PROGRAM, a free
-// port in PORT, and its address in URL.
+// Plays the largest game on the built server, with real sockets and files. It gets the program's
+// path in PROGRAM, a free port in PORT, and its address in URL.
 import exec
 import json { Json }
 import settings
@@ -9,12 +9,49 @@ import web
 data Login is Json { name: Text, password: Text }
 data Joined is Json { token: Text }
 data Started is Json { id: Text }
+data Project is Json { number: Int }
+data Water is Json { entered: Int, stored: Int, soaked_up: Int, passed_downstream: Int }
+data Report is Json { who_paid: List<Text>, water: Water }
 
-const new_game = `
-  {"title":"Workshop","river":{"reaches":[
-    {"inflow":4000,"villages":[{"name":"Upton","side":"left"},{"name":"Ferry","side":"right"}]}
-  ]}}
-  `
+const works = ["raise_bank", "repair_bank", "move_granary", "set_aside_wetland"]
+
+fn village_name(number: Int) -> Text { number.zero_pad(2) + "🌊".repeat(38) }
+
+// The largest river: 12 reaches, and 24 villages with the longest names.
+fn largest_game() -> Text {
+  reaches = List.filled_by(12, at => {
+    villages = List.filled_by(2, side => {
+      json.object()
+        .put("name", village_name(2 * at + side))
+        .put("side", if side == 0 { "left" } else { "right" })
+        .put("fields", 1_000)
+        .put("homes", 1_000)
+        .put("workdays", 1_000)
+        .finish()
+    })
+
+    inflow = if at == 0 { 1_000_000 } else { 20_000 }
+    "\{\"width\":3000,\"inflow\":{inflow},\"villages\":[{villages.join(",")}]}"
+  })
+
+  "\{\"title\":\"Largest\",\"seed\":1,\"river\":\{\"reaches\":[{reaches.join(",")}]}}"
+}
+
+// Every village builds every work, so the flood is rerun 96 times.
+fn play_year(api: web.Client, id: Str, year: Int) -> Report {
+  for number in 0..24 {
+    for work in works {
+      proposal = json.object().put("village", village_name(number)).put("work", work).finish()
+      _ = api.post_json<Project>("/games/{id}/years/{year}/projects", proposal)
+    }
+  }
+
+  report = api.post_json<Report>("/games/{id}/years/{year}/flood", `{}`)
+  Water { entered, stored, soaked_up, passed_downstream } = report.water
+  if entered != stored + soaked_up + passed_downstream { panic("water went missing") }
+  if report.who_paid.size != 96 { panic("a project wasn't built") }
+  report
+}
 
 // Starts the server, and waits until it says that it's ready.
 fn start() -> exec.Child {
@@ -31,12 +68,18 @@ fn main() {
   login = Login { name: "ann", password: "a long password" }
   token = api.post_json<Joined>("/join", json.encode(login)).token
   api.auth = web.bearer_from_secret(copy token, url)
-  game = api.post_json<Started>("/games", new_game)
+  id = api.post_json<Started>("/games", largest_game()).id
+  var reports = List<Report>()
+  for year in 1..=50 { reports.push(play_year(api, id, year)) }
 
-  // The game is really on the disk.
+  // The reports are really on the disk.
   _ = exec.stop(server, :kill, 0s)
   server = start()
-  if api.get_json<Started>("/games/{game.id}") != game { panic("the game is lost") }
+  for at, report in reports {
+    if api.get_json<Report>("/games/{id}/years/{at + 1}/report") != report {
+      panic("a report changed")
+    }
+  }
 
   // On Windows, :term is a kill.
   stopped = exec.stop(server, :term, 10s)
