@@ -18,3 +18,43 @@
 4. We never give more days of work than we have, and nothing is built until its days are all given.
 5. Only our own players and the facilitator decide for our village, and outsiders can't see our game.
 6. A year's flood comes once, and its report never changes afterward.
+
+## Other rules
+**Floods**
+- A flood lasts seven days, and peaks on day 3, 4 or 5 at 70% to 150% of each reach's inflow. It
+  depends only on the seed and the year. A game with no seed gets a random one.
+- Water passes every reach on the day that it enters, and never backs up. Both banks of a reach share
+  one level, in whole centimeters. A side with no village takes no water.
+- Each centimeter above a bank puts a centimeter a day on its fields, until they're level with the
+  river. A wetland lies in front of the bank, and fills to the river's level.
+- Fields soak up 10 cm a day, and wetlands 50 cm. What's left after the seventh day counts as stored,
+  and is gone by the next year.
+- A bank gains one wear a year, up to 5. At 3, 4 and 5 it breaks when the water stands above 90%, 75%
+  and 60% of its height. It then falls to half its height, once in a flood, and stays that low until
+  it's raised. Raising a bank doesn't repair it.
+
+**Losses** go by the deepest water on the fields.
+- A field yields 10 sacks, and loses 1% for each centimeter. A home loses a sack for each 25 cm above
+  30 cm, up to 230 cm. A riverside granary loses 4 sacks for each home in more than 50 cm.
+- A wetland's or a granary's cost in harvest is reported apart from flood losses. It's negative for a
+  granary that comes back down.
+- Fields that became wetland have no crop to lose, and that counts in what the wetland saved.
+- A village's sacks can go below zero, and it plays on.
+
+**Projects**
+- A village can plan each kind of work once a year. It can't repair a bank with no wear, raise one
+  past 20 m, or give more than half of its land to wetland.
+- Help needs no acceptance, and a project takes no more days than it needs. To make room for a
+  helper, its village lowers its own offer.
+- Days that are unused, or were given to a project that lapsed, don't carry over.
+
+**People**
+- Anyone may join and start games. A village may have several players, and a player has one village.
+  Using a second invitation moves them.
+- Removing a player also withdraws the game's unused invitations. What they planned stays.
+- Deleting an account deletes the games that it facilitates, for everyone.
+
+**Sizes**
+- A game lasts up to 50 years, and has up to 12 reaches, at least two villages with different names,
+  and up to 200 players and unused invitations.
+- A member facilitates up to 100 games, and plays in up to 100.
