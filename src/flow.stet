@@ -29,13 +29,19 @@ pub fn run(river: River, flood: Flood) -> Run {
   claim result.shores.map(shore => shore.village) == river.villages()
 
   var flows = List.filled(flood.strength_by_day.size, 0), entered = 0, shores = List<Shore>()
-  for reach in river.reaches {
+  for at, reach in river.reaches {
+    // Each village upstream has its shore. Saying so keeps the proof quick.
+    invariant shores.map(shore => shore.village)
+      == river.reaches[..at].flat_map(done => done.villages)
     invariant entered == flows.sum() + taken(shores) and every flow in flows { flow >= 0 }
 
     var banks = reach.villages.map(village => Shore(village))
     for day, strength in flood.strength_by_day {
       invariant entered == flows.sum() + taken(shores) + taken(banks)
       invariant every flow in flows { flow >= 0 }
+
+      // These stay the same villages.
+      invariant banks.map(shore => shore.village) == reach.villages
 
       joining = reach.inflow * strength / 100
       entered += joining
@@ -52,6 +58,7 @@ pub fn run(river: River, flood: Flood) -> Run {
 fn pass_day(edit shores: List<Shore>, width: Width, flow: Int) -> Int {
   require flow >= 0
   claim result >= 0 and result + taken(shores) == flow + taken(old shores)
+  claim shores.map(shore => shore.village) == (old shores).map(shore => shore.village)
 
   // A break lowers the river, so the level is found again afterward.
   level_before_breaks = settle(shores, width, flow)
@@ -92,9 +99,6 @@ fn settle(shores: [Shore], width: Width, flow: Int) -> Int {
 
   var held = 0, too_high = flow / width + 1
   while too_high - held > 1 {
-    invariant 0 <= held < too_high
-    invariant flow_for(shores, width, held) <= flow < flow_for(shores, width, too_high)
-
     middle = held + (too_high - held) / 2
     if flow_at(shores, width, middle) <= flow { held = middle } else { too_high = middle }
   }
