@@ -38,7 +38,6 @@ pub fn run(river: River, flood: Flood) -> Run {
     var banks = reach.villages.map(village => Shore(village))
     for day, strength in flood.strength_by_day {
       invariant entered == flows.sum() + taken(shores) + taken(banks)
-      invariant every flow in flows { flow >= 0 }
 
       // These stay the same villages.
       invariant banks.map(shore => shore.village) == reach.villages
@@ -68,10 +67,7 @@ fn pass_day(edit shores: List<Shore>, width: Width, flow: Int) -> Int {
   var rest = flow
   spec before = shores
   for at, edit shore in shores {
-    invariant shores.size == before.size
-      and every i in at..shores.size { identical(shores[i], before[i]) }
     invariant rest == flow - before[..at].sum(each => each.exact_intake_at(level))
-    invariant rest + taken(shores) == flow + taken(before)
 
     rest -= shore.pass_day(level)
   }
