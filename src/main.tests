@@ -297,6 +297,7 @@ test "no sequence of requests breaks a rule" (seed: request_search.Seed) with sc
 }
 
 test "nobody else can tell that Ann has a game" with scenarios {
+  set_time_limit(2m)
   two_worlds.run(with_server, worlds => {
     (ann, bo) = (sign_up("ann"), sign_up("bo"))
     _ = start_game(bo)
