@@ -24,16 +24,20 @@
 - A flood lasts seven days, and peaks on day 3, 4 or 5 at 70% to 150% of each reach's inflow. It
   depends only on the seed and the year. A game with no seed gets a random one.
 - Water passes every reach on the day that it enters, and never backs up. Both banks of a reach share
-  one level, in whole centimeters. A side with no village takes no water.
+  one level, the highest in whole centimeters that the day's water can hold. A side with no village
+  takes no water.
 - Each centimeter above a bank puts a centimeter a day on its fields, until they're level with the
   river. A wetland lies in front of the bank, and fills to the river's level.
 - Fields soak up 10 cm a day, and wetlands 50 cm. What's left after the seventh day counts as stored,
   and is gone by the next year.
 - A bank gains one wear a year, up to 5. At 3, 4 and 5 it breaks when the water stands above 90%, 75%
   and 60% of its height. It then falls to half its height, once in a flood, and stays that low until
-  it's raised. Raising a bank doesn't repair it.
+  it's raised. Raising a bank doesn't repair it, and one with no height can't break.
+- Both banks of a reach are tried at the day's level before either breaks. The level is then found
+  again, with what's left of them.
 
-**Losses** go by the deepest water on the fields.
+**Losses** go by the deepest water on the fields, before that day's soaking. Each kind is rounded
+down for the village as a whole.
 - A field yields 10 sacks, and loses 1% for each centimeter. A home loses a sack for each 25 cm above
   30 cm, up to 230 cm. A riverside granary loses 4 sacks for each home in more than 50 cm.
 - A wetland's or a granary's cost in harvest is reported apart from flood losses. It's negative for a
