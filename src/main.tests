@@ -1,11 +1,14 @@
 // These tests run the real server on a simulated network, disk and clock.
-import json
+import json { Json }
 import tasks
 import server/access_test { Customer }
 import server/request_search
 import server/scenarios { TestClient, anonymous, as_user, becomes_true, day, kill, start, wait }
 import server/two_worlds
+import ./model { Model }
 import ./samples
+import ./weather
+import ./works { Work }
 
 fn with_server(scenario: fn()) { scenarios.run(main, scenario) }
 
@@ -202,6 +205,164 @@ test "the facilitator sends the flood, and every player reads the same report" w
     kill()
     start([])
     expect bo.get("{game}/years/1/report").body == report.body
+  })
+}
+
+test "a report that was worked out by hand" with scenarios {
+  with_server(() => {
+    ann = sign_up("ann")
+    by_hand = `
+      {"title":"By hand","seed":7,"river":{"reaches":[{"width":10,"inflow":1000,"villages":[
+        {"name":"Upton","side":"left","fields":10,"homes":25,"bank_height":0},
+        {"name":"Ferry","side":"right"}
+      ]}]}}
+      `
+
+    id = ann.post("/games", by_hand).text_at("id")
+    year = "/games/{id}/years/1"
+    _ = ann.post("{year}/projects", proposal("Upton", "move_granary"))
+    _ = ann.post("{year}/projects", `{"village":"Ferry","work":"repair_bank","days":3}`)
+    report = ann.post("{year}/flood", "")
+
+    // Upton's fields stand in 25, 45, 68, 93, 92, 82 and 72 cm, and soak up 10 cm each day.
+    expect report.json_at("water")
+      == `{"entered":5860,"stored":620,"soaked_up":700,"passed_downstream":4540}`
+    expect report.json_at("villages.0.losses") == `{"crops":93,"homes":63,"granary":0}`
+    expect report.int_at("villages.0.lost_with_no_new_works") == 93 + 63 + 100
+    expect report.int_at("built.size") == 1 and report.int_at("built.0.harvest_given_up") == 5
+    expect report.json_at("lapsed")
+      == `[{"number":2,"village":"Ferry","work":"repair_bank","days_needed":10,"days_short":7,`
+        + `"days_given":{"Ferry":3}}]`
+    expect ann.get("/games/{id}").int_at("villages.0.sacks") == 95 - 93 - 63
+  })
+}
+
+// Ann facilitates, Bo plays for Upton, Cy for Ferry, and Eve isn't in the game.
+type Person = ann | bo | cy | eve
+
+table Hamlet | title: Str {
+  upton      | "Upton"
+  ferry      | "Ferry"
+  lowfield   | "Lowfield"
+}
+
+type Days = Int where 0 <= it <= 31
+type ProjectNumber = Int where 1 <= it <= 3
+
+type Move =
+  | propose(Hamlet, Work, Days?)
+  | offer(Hamlet, ProjectNumber, Days)
+  | cancel(ProjectNumber)
+  | flood
+  | crash
+
+type Moves = List<(Person, Move)> where it.size <= 40
+
+// Three projects that are short of days, so that the moves have something to act on.
+const opening: List<(Person, Move)> = [
+  (:bo, :propose(:upton, :raise_bank, 24)),
+  (:cy, :propose(:ferry, :set_aside_wetland, 0)),
+  (:ann, :propose(:lowfield, :move_granary, 18)),
+]
+
+fn Person.speaks_for(self, village: Str) -> Bool {
+  self is :ann or (self is :bo and village == "Upton") or (self is :cy and village == "Ferry")
+}
+
+// Makes a move in the model, and returns the status that the server should have given it.
+fn expected_status(edit plain: Model, person: Person, move: Move) -> Int {
+  if person is :eve { return 404 }
+  match move {
+    :propose(village, _, _) | :offer(village, _, _) if not person.speaks_for(village.title) => 403
+    :propose(village, work, days) => if plain.propose(
+      village.title,
+      work,
+      days.map(count => Int(count)),
+    ) {
+      201
+    } else {
+      409
+    }
+    :offer(_, number, _) | :cancel(number) if not plain.jobs.any(job => job.number == number) => 404
+    :offer(village, number, days) => if plain.offer(number, village.title, days) {
+      200
+    } else {
+      409
+    }
+    :cancel(number) => {
+      is_theirs = plain.jobs.any(job => job.number == number and person.speaks_for(job.village))
+      if is_theirs and plain.cancel(number) { 204 } else { 403 }
+    }
+    :flood => if person is :ann { 201 } else { 403 }
+    :crash => 200
+  }
+}
+
+fn send(client: TestClient, game: Str, year: Int, move: Move) -> scenarios.Reply {
+  projects = "{game}/years/{year}/projects"
+  match move {
+    :propose(village, work, days) => {
+      body = json.object().put("village", village.title).put("work", work.name).put("days", days)
+      client.post(projects, body.finish())
+    }
+    :offer(village, number, days) =>
+      client.post("{projects}/{number}/offers", offer(village.title, days))
+    :cancel(number) => client.delete("{projects}/{number}")
+    :flood => client.post("{game}/years/{year}/flood", "")
+    :crash => {
+      kill()
+      start([])
+      client.get(game)
+    }
+  }
+}
+
+data ShownVillage { name: Text, sacks: Int, free_days: Int, possible_works: Map<Text, Int> }
+
+data ShownGame is Json {
+  year: Int,
+  river: model.Valley,
+  villages: List<ShownVillage>,
+  projects: List<model.Job>,
+}
+
+fn expected_game(plain: Model) -> ShownGame {
+  villages = plain.valley.places().map(place => ShownVillage {
+    name: place.name,
+    sacks: plain.sacks.get(place.name) else 0,
+    free_days: plain.free_days(place.name),
+    possible_works: Map.of_pairs(
+      Work.all.filter_map(work => ("{work.name}", try place.days_for(work)))
+    ),
+  })
+
+  ShownGame { year: plain.year, river: plain.valley, villages, projects: plain.jobs }
+}
+
+test "whoever makes whatever moves, the replies agree with the plain model" (moves: Moves)
+    with scenarios {
+  set_time_limit(3m)
+  with_server(() => {
+    clients = Person.all.map(person => sign_up(person.name))
+    game = start_game(clients[0])
+    _ = (seat(clients[0], game, clients[1], "Upton"), seat(clients[0], game, clients[2], "Ferry"))
+    var plain = Model { valley: model.valley_of(samples.four_villages()) }
+    var reports = List<Text>()
+    for (person, move) in opening + moves + [(Person.ann, Move.flood)] {
+      reply = send(clients[Int(person)], game, plain.year, move)
+      expect reply.status() == expected_status(edit plain, person, move)
+      if (person, move) is (:ann, :flood) {
+        flood = weather.flood_of(7, plain.year).strength_by_day.map(strength => Int(strength))
+        expect json.decode<model.Year>(reply.body) == plain.end_year(flood)
+        reports.push(reply.body)
+      }
+
+      expect json.decode<ShownGame>(clients[1].get(game).body) == expected_game(plain)
+    }
+
+    for at, report in reports {
+      expect clients[2].get("{game}/years/{at + 1}/report").body == report
+    }
   })
 }
 
