@@ -16,6 +16,11 @@ pub fn Project.days_from(self, village: Str) -> Count { @days_given.get(village)
 
 pub fn Project.days_short(self) -> Int { @days_needed - @days_given.values().sum() }
 
+// Whether a list has this project, and no other with its number.
+pub spec fn Project.is_one_of(self, projects: [Project]) -> Bool {
+  projects.has(self) and projects.count(other => other.number == @number) == 1
+}
+
 pub type Plan {
   pub readonly workdays: Map<Text, Count>,  // by village
   pub readonly projects: List<Project> = [],
@@ -31,6 +36,12 @@ pub type Plan {
   claim every project in @projects {
     project.days_given.values().sum() <= project.days_needed
       and every village, _ in project.days_given { @workdays.has(village) }
+  }
+
+  // A number names one project, so a rerun that leaves a number out leaves out one work.
+  // allow(slow-guard): there are at most 96 projects.
+  claim every project in @projects {
+    project.number <= @last_number and @projects.count(other => other.number == project.number) == 1
   }
 
 pub Plan is store.Row
@@ -101,6 +112,8 @@ pub fn Plan.staffed(self) -> List<Project> {
   claim every project in @projects {
     if project.days_given.values().sum() == project.days_needed { result.has(project) }
   }
+
+  claim every project in result { project.is_one_of(result) }
 
   @projects.filter(project => project.days_short() == 0)
 }

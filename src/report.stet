@@ -3,10 +3,10 @@ import json { Json }
 import ./flow { Run }
 import ./harvest { Losses }
 import ./plan { Project }
+import ./rebuild
 import ./river { River }
 import ./shore { Shore }
 import ./weather { Flood }
-import ./works
 
 // What a village lost in the real flood, and in the rerun without one project.
 pub data Effect is Json { village: Text, losses_with: Int, losses_without: Int }
@@ -32,13 +32,16 @@ pub data Report {
 
 // `river` is as it stood before this year's works.
 fn run_with(river: River, projects: [Project], flood: Flood) -> Run {
-  var rebuilt = copy river
-  for project in projects { works.build(edit rebuilt, project.village, project.work) }
-  flow.run(rebuilt, flood)
+  claim identical(result, flow.run(rebuild.with_all(river, projects), flood))
+
+  flow.run(rebuild.with_all(river, projects), flood)
 }
 
 fn run_without(river: River, built: [Project], flood: Flood, project: Project) -> Run {
-  run_with(river, built.filter(other => other.number != project.number), flood)
+  // The claims on blame call this function, so this one ties them to what rebuild.stet proves.
+  claim identical(result, flow.run(rebuild.without(river, built, project), flood))
+
+  flow.run(rebuild.without(river, built, project), flood)
 }
 
 fn losses_in(run: Run, village: Str) -> Int {

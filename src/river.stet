@@ -50,6 +50,15 @@ pub River is Json
 
 pub fn River.villages(self) -> List<Village> { @reaches.flat_map(reach => reach.villages) }
 
+// Whether two rivers have the same reaches, each with as many villages.
+pub spec fn River.has_course_of(self, other: River) -> Bool {
+  @reaches.size == other.reaches.size and every at, reach in @reaches {
+    reach.width == other.reaches[at].width
+      and reach.inflow == other.reaches[at].inflow
+      and reach.villages.size == other.reaches[at].villages.size
+  }
+}
+
 pub type Flaw = too_long | too_few_villages | repeated_name | no_water
 
 // Returns why a game can't be played on this river, or none if it can.

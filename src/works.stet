@@ -1,6 +1,6 @@
 // The works that a village can undertake, what each costs, and what it changes.
 import json { Json }
-import ./river { Height, River, Village, max_bank_height, max_wear }
+import ./river { Height, Reach, River, Village, max_bank_height, max_wear }
 
 pub type Work = raise_bank | repair_bank | move_granary | set_aside_wetland
 pub Work is Json
@@ -37,6 +37,7 @@ pub fn Work.obstacle(self, village: Village) -> Obstacle? {
 // order, and a rerun can leave out any one of them.
 fn Work.apply(self, edit village: Village) {
   require @obstacle(village) is none
+  claim @turns(old village, village)
 
   match self {
     :raise_bank => village.bank_height += bank_step
@@ -49,12 +50,46 @@ fn Work.apply(self, edit village: Village) {
   }
 }
 
+// Whether `after` is `before` with this work done, as README.md describes it, and nothing else.
+pub spec fn Work.turns(self, before: Village, after: Village) -> Bool {
+  match self {
+    :raise_bank => after.bank_height == before.bank_height + 30
+      and after == Village { ..before, bank_height: after.bank_height }
+    :repair_bank => after == Village { ..before, bank_wear: 0 }
+    :move_granary => after.granary != before.granary
+      and after == Village { ..before, granary: after.granary }
+    :set_aside_wetland => after.fields == before.fields - 3
+      and after.wetland == before.wetland + 3
+      and after == Village { ..before, fields: after.fields, wetland: after.wetland }
+  }
+}
+
+spec fn villages_differ_by(before: [Village], after: [Village], name: Str, work: Work) -> Bool {
+  after.size == before.size and every at, village in before {
+    if village.name == name { work.turns(village, after[at]) } else { after[at] == village }
+  }
+}
+
+// Whether two rivers differ by this work, at the village of this name, and in nothing else.
+pub spec fn differ_by(before: River, after: River, name: Str, work: Work) -> Bool {
+  after.has_course_of(before) and every at, reach in before.reaches {
+    villages_differ_by(reach.villages, after.reaches[at].villages, name, work)
+  }
+}
+
 // Does a work for the village of this name.
 pub fn build(edit river: River, name: Str, work: Work) {
-  for edit reach in river.reaches {
-    for edit village in reach.villages {
-      if village.name == name { work.apply(edit village) }
-    }
+  claim differ_by(old river, river, name, work)
+
+  for edit reach in river.reaches { build_beside(edit reach, name, work) }
+}
+
+fn build_beside(edit reach: Reach, name: Str, work: Work) {
+  claim reach.width == old reach.width and reach.inflow == old reach.inflow
+  claim villages_differ_by(old reach.villages, reach.villages, name, work)
+
+  for edit village in reach.villages {
+    if village.name == name { work.apply(edit village) }
   }
 }
 
