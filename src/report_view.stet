@@ -20,6 +20,21 @@ pub data ReportView is Json {
 }
 
 pub fn of(year: Int, past: PastYear) -> ReportView {
+  claim result.year == year and result.water == water(past.report.run)
+  claim result.villages.size == past.report.run.shores.size
+  claim every at, shore in past.report.run.shores {
+    result.villages[at] == village_year(past.report, shore)
+  }
+
+  claim result.built.size == past.report.findings.size
+  claim every at, finding in past.report.findings {
+    result.built[at].project.number == finding.project.number
+      and result.built[at].project.village == finding.project.village
+      and result.built[at].project.work == finding.project.work
+      and result.built[at].harmed == finding.harmed
+      and result.built[at].spared == finding.spared
+  }
+
   ReportView {
     year,
     who_paid: past.report.findings.map(finding => story.who_paid(finding)),
@@ -35,6 +50,8 @@ pub data Water { entered: Int, stored: Int, soaked_up: Int, passed_downstream: I
 
 fn water(run: Run) -> Water {
   claim result.entered == run.entered and result.passed_downstream == run.passed_downstream
+  claim result.stored == run.shores.sum(shore => shore.on_fields + shore.in_wetland)
+  claim result.soaked_up == run.shores.sum(shore => shore.soaked)
   claim result.stored + result.soaked_up == run.shores.sum(shore => shore.taken())
 
   Water {
@@ -46,6 +63,15 @@ fn water(run: Run) -> Water {
 }
 
 pub data CauseView { project: Int, village: Text, work: Work, sacks: Int }
+
+spec fn shows(shown: [CauseView], causes: [Cause]) -> Bool {
+  shown.size == causes.size and every at, cause in causes {
+    shown[at].project == cause.project.number
+      and shown[at].village == cause.project.village
+      and shown[at].work == cause.project.work
+      and shown[at].sacks == cause.sacks
+  }
+}
 
 fn cause_views(causes: [Cause]) -> List<CauseView> {
   causes.map(cause => CauseView {
@@ -71,6 +97,17 @@ pub data VillageYear {
 }
 
 fn village_year(report: Report, shore: Shore) -> VillageYear {
+  claim result.name == shore.village.name
+  claim shows(result.raised_by, report.blamed_by(result.name))
+  claim shows(result.lowered_by, report.thanked_by(result.name))
+  claim result.days == shore.days
+    and result.breach == shore.breach
+    and result.deepest == shore.deepest
+  claim report.accounts.get(result.name) is some(own)
+    and result.harvest == own.harvest
+    and result.lost == own.losses.total()
+    and result.lost_with_no_new_works == own.losses_with_no_works
+
   account = report.accounts[shore.village.name]
   VillageYear {
     name: shore.village.name,
