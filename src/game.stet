@@ -1,8 +1,9 @@
 // One game, from its first year to its last.
 import error
+import ./flow { Run }
 import ./plan { Plan, Project, Refusal }
-import ./report { Report }
-import ./river { Count, River }
+import ./report { Account, Report }
+import ./river { Count, Reach, River, Village }
 import ./weather { Seed }
 import ./works { Work }
 
@@ -43,29 +44,93 @@ pub data PastYear { report: Report, lapsed: List<Project> }
 // Builds what has been staffed, sends the year's flood, and starts the next year.
 pub fn Game.end_year(edit self) -> PastYear {
   require not @is_over()
-  claim @year == old @year + 1
+  claim @year == old @year + 1 and @title == old @title and @seed == old @seed
+
+  // The report is of this game's river, staffed projects and flood.
+  claim identical(
+    result.report,
+    report.make(old @river, (old @plan).staffed(), weather.flood_of(@seed, old @year)),
+  )
 
   // Nothing is built until its days are all given.
   claim every finding in result.report.findings {
     finding.project.days_given.values().sum() == finding.project.days_needed
   }
 
+  // Every project is built or lapses, and only one that was short of days lapses.
+  claim every project in (old @plan).projects {
+    result.lapsed.has(project)
+      or any finding in result.report.findings { finding.project == project }
+  }
+
+  claim every project in result.lapsed {
+    (old @plan).projects.has(project) and project.days_given.values().sum() < project.days_needed
+  }
+
+  // Next year's sacks and river follow from the report, and its plan is new.
+  claim are_settled(old @sacks, @sacks, result.report.accounts)
+  claim @river.has_course_of(old @river) and every at, reach in (old @river).reaches {
+    are_a_year_on(reach.villages, @river.reaches[at].villages, result.report.run)
+  }
+
+  claim @plan.projects.is_empty() and identical(@plan, Plan(@river))
+
   outcome = report.make(@river, @plan.staffed(), weather.flood_of(@seed, @year))
   lapsed = @plan.projects.filter(project => project.days_short() > 0)
-  for name, account in outcome.accounts {
-    @sacks.get_or_insert(name, 0) += account.harvest - account.losses.total()
-  }
-
-  for edit reach in @river.reaches {
-    for edit village in reach.villages {
-      shore = outcome.run.shore_of(village.name)
-      village = works.a_year_later(shore.village, shore.bank_height)
-    }
-  }
-
+  settle(edit @sacks, outcome.accounts)
+  for edit reach in @river.reaches { pass_year(edit reach, outcome.run) }
   @plan = Plan(@river)
   @year += 1
   PastYear { report: outcome, lapsed }
+}
+
+// Whether each village has gained its harvest less its losses, and no other count has changed.
+spec fn are_settled(
+  before: Map<Text, Int>,
+  after: Map<Text, Int>,
+  accounts: Map<Text, Account>,
+) -> Bool {
+  every name: Text {
+    (after.get(name) else 0) == (before.get(name) else 0) + gain(accounts, name)
+  }
+}
+
+spec fn gain(accounts: Map<Text, Account>, name: Str) -> Int {
+  account = accounts.get(name) else return 0
+  account.harvest - account.losses.crops - account.losses.homes - account.losses.granary
+}
+
+fn settle(edit sacks: Map<Text, Int>, accounts: Map<Text, Account>) {
+  claim are_settled(old sacks, sacks, accounts)
+
+  for name, account in accounts {
+    sacks.get_or_insert(name, 0) += account.harvest - account.losses.total()
+  }
+}
+
+// Whether each village is as it was in this run, with what the flood left of its bank, and a year's
+// more wear.
+spec fn are_a_year_on(before: [Village], after: [Village], run: Run) -> Bool {
+  after.size == before.size and every at, village in before {
+    run.shores.first_where(each => each.village.name == village.name) is some(shore)
+      and after[at].bank_height == shore.bank_height
+      and after[at].bank_wear == min(shore.village.bank_wear + 1, 5)
+      and after[at] == Village {
+        ..shore.village,
+        bank_height: after[at].bank_height,
+        bank_wear: after[at].bank_wear,
+      }
+  }
+}
+
+fn pass_year(edit reach: Reach, run: Run) {
+  claim reach.width == old reach.width and reach.inflow == old reach.inflow
+  claim are_a_year_on(old reach.villages, reach.villages, run)
+
+  for edit village in reach.villages {
+    shore = run.shore_of(village.name)
+    village = works.a_year_later(shore.village, shore.bank_height)
+  }
 }
 
 pub fn Game.check_open(self, year: Int) {
