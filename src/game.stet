@@ -1,4 +1,6 @@
 // One game, from its first year to its last.
+part changes
+
 import error
 import ./flow { Run }
 import ./plan { Plan, Project, Refusal }

@@ -19,8 +19,13 @@ import ./state { database }
 import ./years
 
 // A game's rows can be read only for someone who is in it, apart from an invitation by whoever has
-// its code. That takes this claim and those in access.stet.
-claim never uses private_rows.read_as except [access.viewer_for, access.take_seat]
+// its code. That takes this claim and those in access.stet. The rules read rows only to judge a
+// change.
+claim never uses private_rows.read_as except [
+  access.viewer_for,
+  access.take_seat,
+  state.State.rules,
+]
 
 fn add_routes(edit router: http.Router<Text>) {
   accounts.add_routes(edit router)

@@ -69,6 +69,15 @@ pub fn State.remove_member(edit self, edit tx: Tx, _member_id: Str) {
   for key in @seats.all_with_key(it => it.member, tx.user_id).keys() { @seats.remove(key) }
 }
 
+// Only the rules may call these, which a claim in main.stet sees to.
+fn opened<T>(stored: Private<T>) -> read T {
+  stored.read(private_rows.read_as(stored.owner)) else panic("an owner can read their own row")
+}
+
+fn State.village_of(self, member: Str, game_id: Str) -> Text? {
+  opened(try @seats.get((game_id, member))).village
+}
+
 pub State is saved_state.Stored {
   keeps_members = true
 
@@ -91,6 +100,35 @@ pub State is saved_state.Stored {
 
     tx.guard_rule("only its facilitator starts or deletes a game, and it stays theirs", true_owner)
 
+    starts_fresh = games.all_changes(before.games, (_, old_row, new_row) => {
+      old_row is not none or opened(new_row else return true).is_new()
+    })
+
+    tx.guard_rule("a game starts in its first year, on a river that can be played", starts_fresh)
+
+    stands_still = games.all_changes(before.games, (_, old_row, new_row) => {
+      was = opened(old_row else return true)
+      now = opened(new_row else return true)
+      now.year != was.year or (now.stands_as(was) and now.has_fair_projects(was.plan))
+    })
+
+    tx.guard_rule(
+      "within a year, the valley and the cost of its works stay as they are",
+      stands_still,
+    )
+
+    own_village = games.all_changes(before.games, (id, old_row, new_row) => {
+      was = opened(old_row else return true)
+      now = opened(new_row else return true)
+      if before.is_facilitator(tx.user_id, id) { return true }
+      village = before.village_of(tx.user_id, id) else return false
+      now.year == was.year
+        and now.title == was.title
+        and game.is_move_by(village, was.plan, now.plan)
+    })
+
+    tx.guard_rule("a player changes only their own village's projects and days", own_village)
+
     facilitator_invites = invitations.all_changes(before.invitations, ((id, _), _, new_row) => {
       new_row is none or before.is_facilitator(tx.user_id, id)
     })
@@ -108,6 +146,17 @@ pub State is saved_state.Stored {
     tx.guard_rule(
       "a seat takes an invitation, and only its player or facilitator ends it",
       fairly_seated,
+    )
+
+    used_as_meant = invitations.all_changes(before.invitations, ((id, _), old_row, _) => {
+      invitation = opened(old_row else return true)
+      before.is_facilitator(tx.user_id, id)
+        or after.village_of(tx.user_id, id) == invitation.village
+    })
+
+    tx.guard_rule(
+      "an invitation is withdrawn by the facilitator, or used for its own village",
+      used_as_meant,
     )
 
     history_is_fixed = past_years.all_changes(before.past_years, ((id, _), old_row, new_row) => {

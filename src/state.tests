@@ -1,5 +1,7 @@
 // These tests break each rule in `State.rules` on purpose. The routes never do, so nothing else
 // would notice if a rule were weakened or removed.
+import ./plan { Plan }
+import ./river { River, Village }
 import ./samples { four_villages }
 import ./weather
 
@@ -7,8 +9,8 @@ fn add_game(edit state: State, facilitator: Str, id: Str) {
   state.games.put(id, Private(facilitator, Game("Workshop", 7, four_villages())))
 }
 
-fn add_seat(edit state: State, id: Str, member: Str) {
-  state.seats.put((id, member), Private("ann", Seat { player_name: member, village: "Upton" }))
+fn add_seat(edit state: State, id: Str, member: Str, village: Str = "Upton") {
+  state.seats.put((id, member), Private("ann", Seat { player_name: member, village }))
 }
 
 fn add_invitation(edit state: State, hash: Str) {
@@ -25,15 +27,26 @@ fn seat_eve(edit state: State) {
   add_seat(edit state, "g", "eve")
 }
 
-fn rename_game(edit state: State) {
-  state.games.put("g", Private("ann", Game("New", 7, four_villages())))
+fn edit_game<E>(edit state: State, change: fn(edit Game) fails E) {
+  var game = copy opened(state.games.get("g") else panic("the game was added"))
+  change(edit game) catch _ { panic("the plan allows this move") }
+  state.games.put("g", Private("ann", game))
 }
 
-// Ann facilitates the game "g", and Bo and Cy play in it.
+fn rename_game(edit state: State) { edit_game(edit state, game => game.title = "New") }
+
+// Ann facilitates the game "g", in which Bo plays for Upton and Cy for Ferry. Project 1 is Upton's
+// bank, with 5 days from Ferry.
 fn with_one_game() -> State {
   var state = State {}
   add_game(edit state, "ann", "g")
-  for member in ["bo", "cy"] { add_seat(edit state, "g", member) }
+  edit_game(edit state, game => {
+    _ = game.end_year()
+    game.plan.offer(game.propose("Upton", :raise_bank, 20), "Ferry", 5)
+  })
+
+  add_seat(edit state, "g", "bo")
+  add_seat(edit state, "g", "cy", "Ferry")
   add_invitation(edit state, "unused")
   add_past_year(edit state, 1, 7)
   state
@@ -47,9 +60,64 @@ fn is_allowed(user_id: Str, make_edit: fn(edit State)) -> Bool {
   tx.broken_rule is none
 }
 
+fn may_change<E>(user_id: Str, change: fn(edit Game) fails E) -> Bool {
+  is_allowed(user_id, state => edit_game(edit state, change))
+}
+
 test "only those in a game can change it" {
-  expect is_allowed(each("ann", "bo"), rename_game)
+  expect is_allowed("ann", rename_game)
   expect not is_allowed("eve", rename_game)
+}
+
+test "a game starts in its first year, on a river that can be played" {
+  var game = Game("Workshop", 7, four_villages())
+  match each(0..4) {
+    0 => game.year = 2
+    1 => game.sacks["Upton"] = 1
+    2 => _ = game.propose("Upton", :raise_bank, none)
+    else => game = Game("Workshop", 7, River { reaches: [] })
+  }
+
+  expect not is_allowed("eve", state => state.games.put("h", Private("eve", game)))
+}
+
+test "within a year, the valley and the cost of its works stay as they are" {
+  who = each("ann", "bo")
+  expect not may_change(who, game => game.river.reaches[0].villages[0].bank_height += 1)
+  expect not may_change(who, game => game.sacks["Upton"] = 1_000)
+  expect not may_change(who, game => game.seed = 8)
+
+  var stronger = four_villages()
+  stronger.reaches[0].villages[0].workdays += 1
+  expect not may_change(who, game => game.plan = Plan(stronger))
+
+  low = Village { name: "Upton", side: :left, bank_height: 0 }
+  expect not may_change(who, game => _ = game.plan.propose(low, :repair_bank))
+}
+
+test "a player changes only their own village's projects and days" {
+  (who, for_upton, for_ferry) =
+    each(("ann", true, true), ("bo", true, false), ("cy", false, true), ("eve", false, false))
+
+  expect may_change(who, game => game.plan.offer(1, "Upton", 19)) == for_upton
+  expect may_change(who, game => game.plan.offer(1, "Ferry", 0)) == for_ferry
+  expect may_change(who, game => game.plan.cancel(1)) == for_upton
+  expect may_change(who, game => _ = game.propose("Ferry", :move_granary, 0)) == for_ferry
+  expect may_change(
+    who,
+    game => game.plan.offer(game.propose("Ferry", :move_granary, 0), "Upton", 1),
+  ) == (for_upton and for_ferry)
+  expect is_allowed(who, rename_game) == (who == "ann")
+  expect not may_change("bo", game => game.year += 1)
+}
+
+test "an invitation is withdrawn by the facilitator, or used for its own village" {
+  expect is_allowed("ann", state => state.invitations.remove(("g", "unused")))
+  expect not is_allowed(each("cy", "eve"), state => state.invitations.remove(("g", "unused")))
+  expect not is_allowed("eve", state => {
+    state.invitations.remove(("g", "unused"))
+    add_seat(edit state, "g", "eve", "Ferry")
+  })
 }
 
 test "only its facilitator starts or deletes a game, and it stays theirs" {
