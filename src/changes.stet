@@ -1,5 +1,5 @@
-// How a stored game may change, for `State.rules`. These don't call the code that makes the
-// changes, or a slip there would be in the rule too.
+// How a stored game may change, for `State.rules`. Each function judges what was saved, whichever
+// route saved it.
 part of game
 
 pub fn Game.is_new(self) -> Bool {
@@ -49,5 +49,48 @@ pub fn Game.has_fair_projects(self, before: Plan) -> Bool {
         and now.work.obstacle(village) is none
         and now.work.days_needed(village) == now.days_needed
     })
+  })
+}
+
+// Whether this is a report on that game's plan, river and flood. Running the floods again would
+// double a year's cost, so their results are left to the claims on `end_year`.
+pub fn PastYear.is_of(self, game: Game) -> Bool {
+  built = @report.findings.map(finding => finding.project)
+  built == game.plan.projects.filter(project => project.days_short() == 0)
+    and @lapsed == game.plan.projects.filter(project => project.days_short() > 0)
+    and @report.flood == weather.flood_of(game.seed, game.year)
+    and @report.run.shores.map(shore => shore.village)
+      == rebuild.with_all(game.river, built).villages()
+}
+
+// Whether the game is a year on from `before`, with the river and sacks that this report leaves.
+pub fn Game.follows(self, before: Game, ended: Report) -> Bool {
+  @year == before.year + 1
+    and not before.is_over()
+    and @seed == before.seed
+    and @plan == Plan(@river)
+    and sacks_follow(before.sacks, @sacks, ended.accounts)
+    and river_follows(before.river, @river, ended.run)
+}
+
+fn sacks_follow(
+  before: Map<Text, Int>,
+  after: Map<Text, Int>,
+  accounts: Map<Text, Account>,
+) -> Bool {
+  (before.keys() + after.keys() + accounts.keys()).all(name => {
+    gained = accounts.get(name).map(account => account.harvest - account.losses.total()) else 0
+    (after.get(name) else 0) == (before.get(name) else 0) + gained
+  })
+}
+
+fn river_follows(before: River, after: River, run: Run) -> Bool {
+  after.reaches == before.reaches.map(reach => Reach {
+    ..reach,
+    villages: reach.villages.map(village => {
+      shore = run.shore_of(village.name)
+      bank_wear = min(shore.village.bank_wear + 1, 5)
+      Village { ..shore.village, bank_height: shore.bank_height, bank_wear }
+    }),
   })
 }

@@ -4,6 +4,7 @@ part changes
 import error
 import ./flow { Run }
 import ./plan { Plan, Project, Refusal }
+import ./rebuild
 import ./report { Account, Report }
 import ./river { Count, Reach, River, Village }
 import ./weather { Seed }

@@ -74,6 +74,8 @@ fn opened<T>(stored: Private<T>) -> read T {
   stored.read(private_rows.read_as(stored.owner)) else panic("an owner can read their own row")
 }
 
+fn State.year_of(self, game_id: Str) -> Int? { opened(try @games.get(game_id)).year }
+
 fn State.village_of(self, member: Str, game_id: Str) -> Text? {
   opened(try @seats.get((game_id, member))).village
 }
@@ -171,6 +173,22 @@ pub State is saved_state.Stored {
       "the facilitator ends a year, and its report lasts as long as the game",
       history_is_fixed,
     )
+
+    is_reported = games.all_changes(before.games, (id, old_row, new_row) => {
+      was = opened(old_row else return true)
+      now = opened(new_row else return true)
+      if now.year == was.year { return true }
+      past = opened(past_years.get((id, was.year)) else return false)
+      past.is_of(was) and now.follows(was, past.report)
+    })
+
+    tx.guard_rule("a year ends with its own report, and the next follows from that", is_reported)
+
+    ends_its_year = past_years.all_changes(before.past_years, ((id, year), old_row, _) => {
+      old_row is not none or (before.year_of(id) == year and after.year_of(id) == year + 1)
+    })
+
+    tx.guard_rule("a report is saved only as its year ends", ends_its_year)
 
     has_room = invitations.all_changes(before.invitations, ((id, _), _, _) => {
       seats.count_under(id) + invitations.count_under(id) <= 200

@@ -27,8 +27,12 @@ fn seat_eve(edit state: State) {
   add_seat(edit state, "g", "eve")
 }
 
+fn stored_game(state: State) -> Game {
+  opened(state.games.get("g") else panic("the game was added"))
+}
+
 fn edit_game<E>(edit state: State, change: fn(edit Game) fails E) {
-  var game = copy opened(state.games.get("g") else panic("the game was added"))
+  var game = stored_game(state)
   change(edit game) catch _ { panic("the plan allows this move") }
   state.games.put("g", Private("ann", game))
 }
@@ -140,9 +144,58 @@ test "a seat takes an invitation, and only its player or facilitator ends it" {
   expect not is_allowed("cy", state => state.seats.remove(("g", "bo")))
 }
 
+fn may_end_year(user_id: Str, next: Game, past: PastYear, filed_as: Int = 2) -> Bool {
+  is_allowed(user_id, state => {
+    state.games.put("g", Private("ann", next))
+    state.past_years.put(("g", filed_as), Private("ann", past))
+  })
+}
+
+test "a year ends with a report on its own plan, river and flood" {
+  expect not may_change("ann", game => _ = game.end_year())
+
+  var other = stored_game(with_one_game())
+  match each(0..4) {
+    0 => other.seed = 8
+    1 => other.plan.cancel(1)
+    2 => _ = other.propose("Ferry", :move_granary, 0)
+    else => other.river.reaches[0].villages[0].homes += 1
+  }
+
+  past = other.end_year()
+  other.seed = 7
+  expect not may_end_year("ann", other, past)
+}
+
+test "the next year follows from the report" {
+  var next = stored_game(with_one_game())
+  past = next.end_year()
+  match each(0..8) {
+    0 => next.year += 1
+    1 => next.seed = 8
+    2 => next.sacks["Upton"] += 1
+    3 => next.sacks["Nowhere"] = 1
+    4 => next.sacks.clear()
+    5 => next.river.reaches[0].width += 1
+    6 => next.river.reaches[0].villages[0].bank_wear = 0
+    else => _ = next.propose("Ferry", :move_granary, none)
+  }
+
+  expect not may_end_year("ann", next, past)
+}
+
+test "a report is saved only as its year ends" {
+  expect not is_allowed(each("ann", "bo"), state => add_past_year(edit state, each(2, 3), 7))
+
+  var game = stored_game(with_one_game())
+  past = game.end_year()
+  expect not may_end_year("ann", game, past, filed_as: 3)
+}
+
 test "the facilitator ends a year, and its report lasts as long as the game" {
-  expect is_allowed("ann", state => add_past_year(edit state, 2, 7))
-  expect not is_allowed("bo", state => add_past_year(edit state, 2, 7))
+  var game = stored_game(with_one_game())
+  past = game.end_year()
+  expect may_end_year("ann", game, past) and not may_end_year("bo", game, past)
   expect not is_allowed("ann", state => add_past_year(edit state, 1, 8))
   expect not is_allowed("ann", state => state.past_years.remove(("g", 1)))
 }
