@@ -17,23 +17,36 @@ pub check Viewer { reader: Reader, game_id: Text, member_id: Text, role: Role }
 
 // An outsider gets 404, as if the game didn't exist.
 pub fn viewer_for(state: State, caller: http.SignedIn<Text>, game_id: Str) -> Viewer {
-  claim if succeeds {
-    result.game_id == game_id and state.is_in_game(caller.id, game_id)
-  }
+  claim if succeeds { result.is_for(state, caller.id, game_id) }
 
-  claim if succeeds {
-    (result.role is :facilitator) == state.is_facilitator(caller.id, game_id)
-  }
+  admit(state, caller.id, game_id)
+}
 
+// The same, for whoever a change is for. Use this in a change, so that the rules' proofs know that
+// it's the member whom they're about.
+pub fn writer_for(state: State, tx: Tx, game_id: Str) -> Viewer {
+  claim if succeeds { result.is_for(state, tx.user_id, game_id) }
+
+  admit(state, tx.user_id, game_id)
+}
+
+spec fn Viewer.is_for(self, state: State, member_id: Str, game_id: Str) -> Bool {
+  @game_id == game_id
+    and @member_id == member_id
+    and state.is_in_game(member_id, game_id)
+    and (@role is :facilitator) == state.is_facilitator(member_id, game_id)
+}
+
+fn admit(state: State, member_id: Str, game_id: Str) -> Viewer {
   facilitator = error.found(state.games.get(game_id)).owner
   reader = private_rows.read_as(facilitator)
-  role: Role = if facilitator == caller.id {
+  role: Role = if facilitator == member_id {
     :facilitator
   } else {
-    :player(error.found(error.found(state.seats.get((game_id, caller.id))).read(reader)).village)
+    :player(error.found(error.found(state.seats.get((game_id, member_id))).read(reader)).village)
   }
 
-  Viewer { reader, game_id, member_id: caller.id, role }
+  Viewer { reader, game_id, member_id, role }
 }
 
 // Returns none for the facilitator.

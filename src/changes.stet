@@ -18,33 +18,20 @@ pub fn Game.stands_as(self, before: Game) -> Bool {
 // Whether the plans differ only in this village's projects, and in the days that it gives.
 pub fn is_move_by(village: Str, before: Plan, after: Plan) -> Bool {
   others_stay = before.projects.all(was => {
-    was.village == village or after.projects.any(now => is_same_but_for(village, was, now))
+    was.village == village or after.projects.any(now => now.is_same_but_for(village, was))
   })
 
   others_stay and after.projects.all(now => {
-    before.projects.any(was => is_same_but_for(village, was, now))
+    before.projects.any(was => now.is_same_but_for(village, was))
       or (now.village == village and now.days_given.all((helper, _) => helper == village))
   })
-}
-
-fn is_same_but_for(village: Str, was: Project, now: Project) -> Bool {
-  has_same_terms(was, now)
-    and was.days_given.all((helper, days) => helper == village or now.days_from(helper) == days)
-    and now.days_given.all((helper, days) => helper == village or was.days_from(helper) == days)
-}
-
-fn has_same_terms(was: Project, now: Project) -> Bool {
-  was.number == now.number
-    and was.village == now.village
-    and was.work == now.work
-    and was.days_needed == now.days_needed
 }
 
 // Whether each project that's new can be done, and needs the days that its work takes.
 pub fn Game.has_fair_projects(self, before: Plan) -> Bool {
   villages = @river.villages()
   @plan.projects.all(now => {
-    before.projects.any(was => has_same_terms(was, now)) or villages.any(village => {
+    before.projects.any(was => now.has_terms_of(was)) or villages.any(village => {
       village.name == now.village
         and now.work.obstacle(village) is none
         and now.work.days_needed(village) == now.days_needed
@@ -55,9 +42,9 @@ pub fn Game.has_fair_projects(self, before: Plan) -> Bool {
 // Whether this is a report on that game's plan, river and flood. Running the floods again would
 // double a year's cost, so their results are left to the claims on `end_year`.
 pub fn PastYear.is_of(self, game: Game) -> Bool {
-  built = @report.findings.map(finding => finding.project)
-  built == game.plan.projects.filter(project => project.days_short() == 0)
-    and @lapsed == game.plan.projects.filter(project => project.days_short() > 0)
+  built = game.plan.staffed()
+  @report.findings.map(finding => finding.project) == built
+    and @lapsed == game.plan.short_of_days()
     and @report.flood == weather.flood_of(game.seed, game.year)
     and @report.run.shores.map(shore => shore.village)
       == rebuild.with_all(game.river, built).villages()
@@ -78,6 +65,8 @@ fn sacks_follow(
   after: Map<Text, Int>,
   accounts: Map<Text, Account>,
 ) -> Bool {
+  claim if are_settled(before, after, accounts) { result }
+
   (before.keys() + after.keys() + accounts.keys()).all(name => {
     gained = accounts.get(name).map(account => account.harvest - account.losses.total()) else 0
     (after.get(name) else 0) == (before.get(name) else 0) + gained
@@ -85,6 +74,8 @@ fn sacks_follow(
 }
 
 fn river_follows(before: River, after: River, run: Run) -> Bool {
+  claim if is_a_year_on(before, after, run) { result }
+
   after.reaches == before.reaches.map(reach => Reach {
     ..reach,
     villages: reach.villages.map(village => {

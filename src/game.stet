@@ -24,6 +24,9 @@ pub data Game {
 }
 
 pub fn Game.new(title: Title, seed: Seed, river: River) -> Game {
+  claim result.title == title and result.seed == seed and result.river == river
+  claim if river.flaw() is none { result.is_new() }
+
   Game { title, seed, river, plan: Plan(river) }
 }
 
@@ -31,6 +34,9 @@ pub fn Game.is_over(self) -> Bool { @year > last_year }
 
 // Adds a project, and returns its number. If `days` is none, its village gives all that it can.
 pub fn Game.propose(edit self, name: Str, work: Work, days: Count?) -> Int {
+  claim if succeeds { is_move_by(name, old @plan, @plan) }
+  claim if succeeds { @stands_as(old self) and @has_fair_projects(old @plan) }
+
   villages = @river.villages()
   village = villages.first_where(each => each.name == name) else fail Refusal.no_such_village
   own_days = days else min(@plan.free_days(name), work.days_needed(village))
@@ -39,6 +45,24 @@ pub fn Game.propose(edit self, name: Str, work: Work, days: Count?) -> Int {
   plan.offer(number, name, own_days)
   @plan = plan
   number
+}
+
+// Sets how many days a village gives to a project.
+pub fn Game.offer(edit self, number: Int, name: Str, days: Count) {
+  claim if succeeds { is_move_by(name, old @plan, @plan) }
+  claim if succeeds { @stands_as(old self) and @has_fair_projects(old @plan) }
+
+  @plan.offer(number, name, days)
+}
+
+pub fn Game.cancel(edit self, number: Int) {
+  claim if succeeds {
+    is_move_by((old @plan).project(number).village, old @plan, @plan)
+  }
+
+  claim if succeeds { @stands_as(old self) and @has_fair_projects(old @plan) }
+
+  @plan.cancel(number)
 }
 
 // `lapsed` is the projects that were still short of days when the flood came.
@@ -72,14 +96,15 @@ pub fn Game.end_year(edit self) -> PastYear {
 
   // Next year's sacks and river follow from the report, and its plan is new.
   claim are_settled(old @sacks, @sacks, result.report.accounts)
-  claim @river.has_course_of(old @river) and every at, reach in (old @river).reaches {
-    are_a_year_on(reach.villages, @river.reaches[at].villages, result.report.run)
-  }
-
+  claim is_a_year_on(old @river, @river, result.report.run)
   claim @plan.projects.is_empty() and identical(@plan, Plan(@river))
 
+  // So the store accepts it.
+  claim if result.is_of(old self) returns is_ours { is_ours }
+  claim if @follows(old self, result.report) returns does_follow { does_follow }
+
   outcome = report.make(@river, @plan.staffed(), weather.flood_of(@seed, @year))
-  lapsed = @plan.projects.filter(project => project.days_short() > 0)
+  lapsed = @plan.short_of_days()
   settle(edit @sacks, outcome.accounts)
   for edit reach in @river.reaches { pass_year(edit reach, outcome.run) }
   @plan = Plan(@river)
@@ -108,6 +133,12 @@ fn settle(edit sacks: Map<Text, Int>, accounts: Map<Text, Account>) {
 
   for name, account in accounts {
     sacks.get_or_insert(name, 0) += account.harvest - account.losses.total()
+  }
+}
+
+spec fn is_a_year_on(before: River, after: River, run: Run) -> Bool {
+  after.has_course_of(before) and every at, reach in before.reaches {
+    are_a_year_on(reach.villages, after.reaches[at].villages, run)
   }
 }
 

@@ -21,12 +21,12 @@ pub fn add_routes(edit router: http.Router<Text>) {
 data NewGame is Json { title: Title, river: River, seed: Seed? = none }
 
 fn create(caller: SignedIn<Text>, request: Request, new: NewGame) -> Response {
-  if new.river.flaw() is some(flaw) { fail error.bad_request(explain(flaw), code: "{flaw}") }
   database.write(request, caller, (state, tx) => {
+    if new.river.flaw() is some(flaw) { fail error.bad_request(explain(flaw), code: "{flaw}") }
     id = tx.new_id()
     game = Game(new.title, new.seed else Random.below(max_seed + 1), new.river)
     state.games.insert(id, Private(tx.user_id, game))
-    Created(views.of_game(id, game, access.viewer_for(state, caller, id))).respond()
+    Created(views.of_game(id, game, access.writer_for(state, tx, id))).respond()
   })
 }
 
@@ -64,8 +64,8 @@ fn list(caller: SignedIn<Text>, request: Request) -> GameList {
 }
 
 fn delete(caller: SignedIn<Text>, request: Request, id: Str) -> Response {
-  database.write(request, caller, (state, _) => {
-    access.viewer_for(state, caller, id).permit_facilitating()
+  database.write(request, caller, (state, tx) => {
+    access.writer_for(state, tx, id).permit_facilitating()
     state.remove_game(id)
     http.empty(204)
   })

@@ -23,6 +23,7 @@ import ./years
 // change.
 claim never uses private_rows.read_as except [
   access.viewer_for,
+  access.writer_for,
   access.take_seat,
   state.State.rules,
 ]

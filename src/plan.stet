@@ -16,6 +16,20 @@ pub fn Project.days_from(self, village: Str) -> Count { @days_given.get(village)
 
 pub fn Project.days_short(self) -> Int { @days_needed - @days_given.values().sum() }
 
+pub fn Project.has_terms_of(self, other: Project) -> Bool {
+  @number == other.number
+    and @village == other.village
+    and @work == other.work
+    and @days_needed == other.days_needed
+}
+
+// Whether two projects differ only in the days that this village gives.
+pub fn Project.is_same_but_for(self, village: Str, other: Project) -> Bool {
+  @has_terms_of(other)
+    and @days_given.all((helper, days) => helper == village or other.days_from(helper) == days)
+    and other.days_given.all((helper, days) => helper == village or @days_from(helper) == days)
+}
+
 // Whether a list has this project, and no other with its number.
 pub spec fn Project.is_one_of(self, projects: [Project]) -> Bool {
   projects.has(self) and projects.count(other => other.number == @number) == 1
@@ -26,11 +40,12 @@ pub type Plan {
   pub readonly projects: List<Project> = [],
   last_number: Int = 0,
 }
-  // No village gives more days than it has.
+  // No village gives more days than it has. Written with `every`, this stops the prover from
+  // following edits to the table of games.
   // allow(slow-guard): a river has at most 24 villages, each with at most four projects.
-  claim every village, days in @workdays {
+  claim @workdays.all((village, days) => {
     @projects.sum(project => project.days_from(village)) <= days
-  }
+  })
 
   // No project takes more days than it needs, or any from outside the valley.
   claim every project in @projects {
@@ -76,6 +91,22 @@ pub fn Plan.project(self, number: Int) -> Project { @projects[@position(number)]
 // Adds a project that has no days yet, and returns its number. A number isn't used again in the
 // same year, so help that was meant for a canceled project can't reach another.
 pub fn Plan.propose(edit self, village: Village, work: Work) -> Int {
+  claim succeeds
+    == (work.obstacle(village) is none and every project in old @projects {
+      project.village != village.name or project.work != work
+    })
+
+  claim if succeeds {
+    @projects.last() is some(added)
+      and identical(@projects, old @projects + [added])
+      and added.number == result
+      and added.village == village.name
+      and added.work == work
+      and added.days_needed == work.days_needed(village)
+      and added.days_given.is_empty()
+      and every project in old @projects { project.number != result }
+  }
+
   if @projects.any(project => project.village == village.name and project.work == work) {
     fail Refusal.already_planned
   }
@@ -90,6 +121,14 @@ pub fn Plan.propose(edit self, village: Village, work: Work) -> Int {
 // Sets how many days a village gives to a project, in place of what it gave before.
 pub fn Plan.offer(edit self, number: Int, village: Str, days: Count) {
   claim if fails { identical(self, old self) }
+  claim @projects.size == old @projects.size
+  claim every at, was in old @projects {
+    if succeeds and was.number == number {
+      @projects[at].days_from(village) == days and @projects[at].is_same_but_for(village, was)
+    } else {
+      identical(@projects[at], was)
+    }
+  }
 
   at = @position(number)
   given = @projects[at].days_from(village)
@@ -101,7 +140,13 @@ pub fn Plan.offer(edit self, number: Int, village: Str, days: Count) {
 }
 
 // Drops a project, which frees all the days that were offered to it.
-pub fn Plan.cancel(edit self, number: Int) { _ = @projects.remove(@position(number)) }
+pub fn Plan.cancel(edit self, number: Int) {
+  claim if succeeds {
+    identical(@projects, (old @projects).filter(project => project.number != number))
+  }
+
+  _ = @projects.remove(@position(number))
+}
 
 // The projects that get built. The rest lapse when the flood comes.
 pub fn Plan.staffed(self) -> List<Project> {
@@ -116,4 +161,8 @@ pub fn Plan.staffed(self) -> List<Project> {
   claim every project in result { project.is_one_of(result) }
 
   @projects.filter(project => project.days_short() == 0)
+}
+
+pub fn Plan.short_of_days(self) -> List<Project> {
+  @projects.filter(project => project.days_short() > 0)
 }

@@ -35,7 +35,7 @@ data Code is Json { code: Text }
 fn invite(caller: SignedIn<Text>, request: Request, id: Str, new: NewInvitation) -> Response {
   code = codec.hex(Random.bytes(16))
   database.write(request, caller, (state, tx) => {
-    viewer = access.viewer_for(state, caller, id)
+    viewer = access.writer_for(state, tx, id)
     viewer.invite(edit state, code, new.village)
     if not viewer.game(state).river.villages().any(village => village.name == new.village) {
       fail error.bad_request("No village has that name.", code: "no_such_village")
@@ -47,8 +47,8 @@ fn invite(caller: SignedIn<Text>, request: Request, id: Str, new: NewInvitation)
 }
 
 fn withdraw_invitations(caller: SignedIn<Text>, request: Request, id: Str) -> Response {
-  database.write(request, caller, (state, _) => {
-    access.viewer_for(state, caller, id).withdraw_invitations(edit state)
+  database.write(request, caller, (state, tx) => {
+    access.writer_for(state, tx, id).withdraw_invitations(edit state)
     http.empty(204)
   })
 }
@@ -64,7 +64,7 @@ fn take_seat(caller: SignedIn<Text>, request: Request, id: Str, sent: Code) -> R
 // What a player planned stays in the plan, since it's their village's.
 fn unseat(caller: SignedIn<Text>, request: Request, id: Str, player: Str) -> Response {
   database.write(request, caller, (state, tx) => {
-    access.viewer_for(state, caller, id).unseat(edit state, player)
+    access.writer_for(state, tx, id).unseat(edit state, player)
     tx.withhold_stored_responses(player)
     http.empty(204)
   })

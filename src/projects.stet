@@ -46,7 +46,7 @@ fn offer(
 ) -> Response {
   change_plan(caller, request, id, year, (game, viewer) => {
     viewer.permit_deciding_for(new.village)
-    game.plan.offer(number, new.village, new.days)
+    game.offer(number, new.village, new.days)
     http.json_of(200, views.of_project(game.plan.project(number)))
   })
 }
@@ -54,7 +54,7 @@ fn offer(
 fn cancel(caller: SignedIn<Text>, request: Request, id: Str, year: Int, number: Int) -> Response {
   change_plan(caller, request, id, year, (game, viewer) => {
     viewer.permit_deciding_for(game.plan.project(number).village)
-    game.plan.cancel(number)
+    game.cancel(number)
     http.empty(204)
   })
 }
@@ -67,8 +67,8 @@ fn change_plan(
   year: Int,
   change: pure fn(edit Game, Viewer) -> Response fails Refusal | error.Error,
 ) -> Response {
-  database.write(request, caller, (state, _) => {
-    viewer = access.viewer_for(state, caller, id)
+  database.write(request, caller, (state, tx) => {
+    viewer = access.writer_for(state, tx, id)
     var game = viewer.game(state)
     game.check_open(year)
     response = change(edit game, viewer) catch Refusal(refusal) { fail explain(refusal) }

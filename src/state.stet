@@ -65,7 +65,14 @@ pub fn State.remove_game(edit self, id: Str) {
 // Deletes a removed member's games, and their seats in other people's. The library calls it as that
 // member.
 pub fn State.remove_member(edit self, edit tx: Tx, _member_id: Str) {
-  for id in @games.all_with_key(it => it.facilitator, tx.user_id).keys() { @remove_game(id) }
+  for id in @games.all_with_key(it => it.facilitator, tx.user_id).keys() {
+    invariant every other: Text {
+      @games.row(other) is none or identical(@games.row(other), (old @games).row(other))
+    }
+
+    @remove_game(id)
+  }
+
   for key in @seats.all_with_key(it => it.member, tx.user_id).keys() { @seats.remove(key) }
 }
 
@@ -91,7 +98,8 @@ pub State is saved_state.Stored {
       before.is_in_game(tx.user_id, id) or not before.games.has(id)
     })
 
-    tx.guard_rule("only those in a game can change it", only_insiders)
+    kept_only_insiders = tx.keeps_rule("only those in a game can change it", only_insiders)
+    proved require kept_only_insiders
 
     true_owner = games.all_changes(before.games, (_, old_row, new_row) => {
       match (old_row?.owner, new_row?.owner) {
@@ -100,13 +108,19 @@ pub State is saved_state.Stored {
       }
     })
 
-    tx.guard_rule("only its facilitator starts or deletes a game, and it stays theirs", true_owner)
+    kept_true_owner = tx.keeps_rule(
+      "only its facilitator starts or deletes a game, and it stays theirs",
+      true_owner,
+    )
+    proved require kept_true_owner
 
     starts_fresh = games.all_changes(before.games, (_, old_row, new_row) => {
       old_row is not none or opened(new_row else return true).is_new()
     })
 
-    tx.guard_rule("a game starts in its first year, on a river that can be played", starts_fresh)
+    kept_starts_fresh =
+      tx.keeps_rule("a game starts in its first year, on a river that can be played", starts_fresh)
+    proved require kept_starts_fresh
 
     stands_still = games.all_changes(before.games, (_, old_row, new_row) => {
       was = opened(old_row else return true)
@@ -114,10 +128,11 @@ pub State is saved_state.Stored {
       now.year != was.year or (now.stands_as(was) and now.has_fair_projects(was.plan))
     })
 
-    tx.guard_rule(
+    kept_stands_still = tx.keeps_rule(
       "within a year, the valley and the cost of its works stay as they are",
       stands_still,
     )
+    proved require kept_stands_still
 
     own_village = games.all_changes(before.games, (id, old_row, new_row) => {
       was = opened(old_row else return true)
@@ -129,13 +144,17 @@ pub State is saved_state.Stored {
         and game.is_move_by(village, was.plan, now.plan)
     })
 
-    tx.guard_rule("a player changes only their own village's projects and days", own_village)
+    kept_own_village =
+      tx.keeps_rule("a player changes only their own village's projects and days", own_village)
+    proved require kept_own_village
 
     facilitator_invites = invitations.all_changes(before.invitations, ((id, _), _, new_row) => {
       new_row is none or before.is_facilitator(tx.user_id, id)
     })
 
-    tx.guard_rule("only the facilitator invites players", facilitator_invites)
+    kept_facilitator_invites =
+      tx.keeps_rule("only the facilitator invites players", facilitator_invites)
+    proved require kept_facilitator_invites
 
     fairly_seated = seats.all_changes(before.seats, ((id, member), _, new_row) => {
       if new_row is none {
@@ -145,10 +164,11 @@ pub State is saved_state.Stored {
       }
     })
 
-    tx.guard_rule(
+    kept_fairly_seated = tx.keeps_rule(
       "a seat takes an invitation, and only its player or facilitator ends it",
       fairly_seated,
     )
+    proved require kept_fairly_seated
 
     used_as_meant = invitations.all_changes(before.invitations, ((id, _), old_row, _) => {
       invitation = opened(old_row else return true)
@@ -156,10 +176,11 @@ pub State is saved_state.Stored {
         or after.village_of(tx.user_id, id) == invitation.village
     })
 
-    tx.guard_rule(
+    kept_used_as_meant = tx.keeps_rule(
       "an invitation is withdrawn by the facilitator, or used for its own village",
       used_as_meant,
     )
+    proved require kept_used_as_meant
 
     history_is_fixed = past_years.all_changes(before.past_years, ((id, _), old_row, new_row) => {
       if old_row is none {
@@ -169,10 +190,11 @@ pub State is saved_state.Stored {
       }
     })
 
-    tx.guard_rule(
+    kept_history_is_fixed = tx.keeps_rule(
       "the facilitator ends a year, and its report lasts as long as the game",
       history_is_fixed,
     )
+    proved require kept_history_is_fixed
 
     is_reported = games.all_changes(before.games, (id, old_row, new_row) => {
       was = opened(old_row else return true)
@@ -182,13 +204,16 @@ pub State is saved_state.Stored {
       past.is_of(was) and now.follows(was, past.report)
     })
 
-    tx.guard_rule("a year ends with its own report, and the next follows from that", is_reported)
+    kept_is_reported =
+      tx.keeps_rule("a year ends with its own report, and the next follows from that", is_reported)
+    proved require kept_is_reported
 
     ends_its_year = past_years.all_changes(before.past_years, ((id, year), old_row, _) => {
       old_row is not none or (before.year_of(id) == year and after.year_of(id) == year + 1)
     })
 
-    tx.guard_rule("a report is saved only as its year ends", ends_its_year)
+    kept_ends_its_year = tx.keeps_rule("a report is saved only as its year ends", ends_its_year)
+    proved require kept_ends_its_year
 
     has_room = invitations.all_changes(before.invitations, ((id, _), _, _) => {
       seats.count_under(id) + invitations.count_under(id) <= 200

@@ -12,8 +12,8 @@ pub fn add_routes(edit router: http.Router<Text>) {
 
 // The path names the year, so a request that's sent twice can't bring next year's flood too.
 fn flood(caller: SignedIn<Text>, request: Request, id: Str, year: Int) -> Response {
-  database.write(request, caller, (state, _) => {
-    viewer = access.viewer_for(state, caller, id)
+  database.write(request, caller, (state, tx) => {
+    viewer = access.writer_for(state, tx, id)
     viewer.permit_facilitating()
     var game = viewer.game(state)
     game.check_open(year)
