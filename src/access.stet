@@ -88,7 +88,7 @@ pub fn Viewer.record(self, edit state: State, year: Int, take past: PastYear) {
 
 // The seed foretells every flood, so players don't see it.
 pub fn Viewer.seed_of(self, game: Game) -> Int? {
-  if @role is :facilitator { game.seed } else { none }
+  if @role is :facilitator { game.reveal_seed() } else { none }
 }
 
 // Each player's member id and seat.

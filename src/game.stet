@@ -2,6 +2,7 @@
 part changes
 
 import error
+import server/store
 import ./flow { Run }
 import ./plan { Plan, Project, Refusal }
 import ./rebuild
@@ -14,14 +15,22 @@ pub const last_year = 50
 
 pub type Title = Text where 1 <= it.char_count() <= 100
 
-pub data Game {
-  title: Title,
-  seed: Seed,
-  year: Int = 1,
-  river: River,  // as it stands before this year's works
-  plan: Plan,
-  sacks: Map<Text, Int> = Map(),  // each village's harvests so far, less its losses
+pub type Game {
+  pub title: Title,
+  seed: Seed,  // It foretells every flood, so other modules can't read it.
+  pub year: Int = 1,
+  pub river: River,  // as it stands before this year's works
+  pub plan: Plan,
+  pub sacks: Map<Text, Int> = Map(),  // each village's harvests so far, less its losses
 }
+
+pub Game is store.Row
+
+// A claim in main.stet lets only `Viewer.seed_of` call this.
+pub fn Game.reveal_seed(self) -> Seed { @seed }
+
+// For proofs and tests that compare two games.
+pub fn Game.with_seed(self, seed: Seed) -> Game { Game { ..self, seed } }
 
 pub fn Game.new(title: Title, seed: Seed, river: River) -> Game {
   claim result.title == title and result.seed == seed and result.river == river

@@ -7,7 +7,7 @@ import server/verbs { Verbs }
 import ./access
 import ./game { Game, Title }
 import ./river { Flaw, River }
-import ./state { database }
+import ./state { State, database }
 import ./views { GameView }
 import ./weather { Seed, max_seed }
 
@@ -40,27 +40,28 @@ fn explain(flaw: Flaw) -> error.Sentence {
 }
 
 fn show(caller: SignedIn<Text>, request: Request, id: Str) -> GameView {
-  database.read(request, state => {
-    viewer = access.viewer_for(state, caller, id)
-    views.of_game(id, viewer.game(state), viewer)
-  })
+  database.read(request, state => shown(state, caller, id))
 }
 
-data Listed is Json { id: Text, title: Text, year: Int, your_village: Text? }
+pub fn shown(state: State, caller: SignedIn<Text>, id: Str) -> GameView {
+  viewer = access.viewer_for(state, caller, id)
+  views.of_game(id, viewer.game(state), viewer)
+}
+
+pub data Listed is Json { id: Text, title: Text, year: Int, your_village: Text? }
 data GameList is Json { games: List<Listed> }
 
 // The games that the caller facilitates, and then those that they play in.
 fn list(caller: SignedIn<Text>, request: Request) -> GameList {
   database.read(request, state => {
-    var games = List<Listed>()
-    for id in state.games_of(caller.id) {
-      viewer = access.viewer_for(state, caller, id)
-      game = viewer.game(state)
-      games.push(Listed { id, title: game.title, year: game.year, your_village: viewer.village() })
-    }
-
-    GameList { games }
+    GameList { games: state.games_of(caller.id).map(id => listed(state, caller, id)) }
   })
+}
+
+pub fn listed(state: State, caller: SignedIn<Text>, id: Str) -> Listed {
+  viewer = access.viewer_for(state, caller, id)
+  game = viewer.game(state)
+  Listed { id, title: game.title, year: game.year, your_village: viewer.village() }
 }
 
 fn delete(caller: SignedIn<Text>, request: Request, id: Str) -> Response {

@@ -12,10 +12,13 @@ import server/private_rows
 import server/saved_state
 import ./access
 import ./accounts
+import ./game
 import ./games
 import ./players
 import ./projects
+import ./secrecy
 import ./state { database }
+import ./weather
 import ./years
 
 // A game's rows can be read only for someone who is in it, apart from an invitation by whoever has
@@ -27,6 +30,11 @@ claim never uses private_rows.read_as except [
   access.take_seat,
   state.State.rules,
 ]
+
+// The seed leaves a game only to be shown to its facilitator, and no route works out a flood but
+// the one that sends it. secrecy.stet has the rest.
+claim never uses game.Game.reveal_seed except [access.Viewer.seed_of]
+claim never uses weather.flood_of except [years.flood, state.State.rules]
 
 fn add_routes(edit router: http.Router<Text>) {
   accounts.add_routes(edit router)

@@ -7,7 +7,6 @@ import server/scenarios { TestClient, anonymous, as_user, becomes_true, day, kil
 import server/two_worlds
 import ./model { Model }
 import ./samples
-import ./weather
 import ./works { Work }
 
 fn with_server(scenario: fn()) { scenarios.run(main, scenario) }
@@ -467,5 +466,71 @@ test "nobody else can tell that Ann has a game" with scenarios {
 
     project = "/games/{secret.text_at("id")}/years/1/projects/1"
     _ = (bo.post("{project}/offers", offer("Ferry", 1)), bo.delete(project))
+  })
+}
+
+// A seed with the same first flood as seed 7, and another second one.
+fn twin_seed() -> weather.Seed {
+  for seed in 8..100_000 {
+    if weather.flood_of(seed, 1) == weather.flood_of(7, 1)
+        and weather.flood_of(seed, 2) != weather.flood_of(7, 2) {
+      return seed
+    }
+  }
+
+  panic("there are only 2,430 floods")
+}
+
+test "a player learns nothing of the seed but the floods that have come" with scenarios {
+  set_time_limit(4m)
+  twin_game = new_game.replace(`"seed":7`, "\"seed\":{twin_seed()}")
+
+  // The search would try every pair of a report's numbers in these two paths, and never finish. So
+  // Bo sends them in the scene, where his replies are compared too.
+  sent_by_hand = [
+    "POST /games/:id/years/:year/projects/:number/offers",
+    "DELETE /games/:id/years/:year/projects/:number",
+  ]
+
+  two_worlds.run(with_server, except: sent_by_hand, worlds => {
+    (ann, bo) = (sign_up("ann"), sign_up("bo"))
+    started = worlds.secretly_either(
+      owner: ann,
+      outsiders: [bo],
+      () => ann.post("/games", new_game),
+      () => ann.post("/games", twin_game),
+    )
+
+    game = "/games/{started.text_at("id")}"
+    _ = seat(ann, game, bo, "Upton")
+    expect bo.post("{game}/years/1/projects", proposal("Upton", "raise_bank")).status() == 201
+    expect ann.post("{game}/years/1/flood", "").status() == 201
+    expect bo.get("{game}/years/1/report").status() == 200
+
+    year = "{game}/years/2"
+    replies = [
+      bo.post("{year}/projects", proposal("Upton", "repair_bank")),
+      bo.post("{year}/projects", proposal("Upton", "repair_bank")),
+      bo.post("{year}/projects", proposal("Ferry", "repair_bank")),
+      bo.post("{game}/years/3/projects", proposal("Upton", "move_granary")),
+      bo.post("{year}/projects/1/offers", offer("Upton", 3)),
+      bo.post("{year}/projects/1/offers", offer("Upton", 99)),
+      bo.get(game),
+      bo.delete("{year}/projects/1"),
+      bo.post("{year}/flood", ""),
+      bo.get("{year}/report"),
+    ]
+
+    expect replies.map(reply => reply.status())
+      == [201, 409, 403, 409, 200, 409, 200, 204, 403, 404]
+  })
+}
+
+test "games that were given no seed get different ones, which are too large to guess"
+    with scenarios {
+  with_server(() => {
+    (ann, unseeded) = (sign_up("ann"), new_game.replace(`"seed":7,`, ""))
+    seeds = List.filled_by(3, _ => ann.post("/games", unseeded).int_at("seed"))
+    expect Set.of(seeds).size == 3 and seeds.any(seed => seed > 1_000_000_000_000)
   })
 }

@@ -3,12 +3,13 @@
 import error
 import json { Json }
 import server/http { Created, Reply, Request, Response, SignedIn }
+import server/saved_state { Tx }
 import server/verbs { Verbs }
 import ./access { Viewer }
 import ./game { Game }
 import ./plan { Refusal }
 import ./river { Count, Name }
-import ./state { database }
+import ./state { State, database }
 import ./views
 import ./works { Work }
 
@@ -18,7 +19,9 @@ pub fn add_routes(edit router: http.Router<Text>) {
   router.write("DELETE /games/:id/years/:year/projects/:number", cancel)
 }
 
-data Proposal is Json { village: Name, work: Work, days: Count? = none }
+pub data Proposal is Json { village: Name, work: Work, days: Count? = none }
+pub data Offer is Json { village: Name, days: Count }
+pub type Move = propose(Proposal) | offer(number: Int, offer: Offer) | cancel(number: Int)
 
 fn propose(
   caller: SignedIn<Text>,
@@ -27,14 +30,12 @@ fn propose(
   year: Int,
   new: Proposal,
 ) -> Response {
-  change_plan(caller, request, id, year, (game, viewer) => {
-    viewer.permit_deciding_for(new.village)
-    number = game.propose(new.village, new.work, new.days)
-    Created(views.of_project(game.plan.project(number))).respond()
-  })
+  database.write(
+    request,
+    caller,
+    (state, tx) => change_plan(edit state, tx, id, year, :propose(new)),
+  )
 }
-
-data Offer is Json { village: Name, days: Count }
 
 fn offer(
   caller: SignedIn<Text>,
@@ -44,37 +45,53 @@ fn offer(
   number: Int,
   new: Offer,
 ) -> Response {
-  change_plan(caller, request, id, year, (game, viewer) => {
-    viewer.permit_deciding_for(new.village)
-    game.offer(number, new.village, new.days)
-    http.json_of(200, views.of_project(game.plan.project(number)))
-  })
+  database.write(
+    request,
+    caller,
+    (state, tx) => change_plan(edit state, tx, id, year, :offer(number, new)),
+  )
 }
 
 fn cancel(caller: SignedIn<Text>, request: Request, id: Str, year: Int, number: Int) -> Response {
-  change_plan(caller, request, id, year, (game, viewer) => {
-    viewer.permit_deciding_for(game.plan.project(number).village)
-    game.cancel(number)
-    http.empty(204)
-  })
+  database.write(
+    request,
+    caller,
+    (state, tx) => change_plan(edit state, tx, id, year, :cancel(number)),
+  )
 }
 
 // Reads, checks and saves a game in one change, so that two offers can't both take the same days.
-fn change_plan(
-  caller: SignedIn<Text>,
-  request: Request,
-  id: Str,
-  year: Int,
-  change: pure fn(edit Game, Viewer) -> Response fails Refusal | error.Error,
-) -> Response {
-  database.write(request, caller, (state, tx) => {
-    viewer = access.writer_for(state, tx, id)
-    var game = viewer.game(state)
-    game.check_open(year)
-    response = change(edit game, viewer) catch Refusal(refusal) { fail explain(refusal) }
-    viewer.save(edit state, game)
-    response
-  })
+fn change_plan(edit state: State, tx: Tx, id: Str, year: Int, move: Move) -> Response {
+  viewer = access.writer_for(state, tx, id)
+  var game = viewer.game(state)
+  response = play(edit game, viewer, year, move)
+  viewer.save(edit state, game)
+  response
+}
+
+pub fn play(edit game: Game, viewer: Viewer, year: Int, move: Move) -> Response {
+  game.check_open(year)
+  make_move(edit game, viewer, move) catch Refusal(refusal) { fail explain(refusal) }
+}
+
+fn make_move(edit game: Game, viewer: Viewer, move: Move) -> Response {
+  match move {
+    :propose(new) => {
+      viewer.permit_deciding_for(new.village)
+      number = game.propose(new.village, new.work, new.days)
+      Created(views.of_project(game.plan.project(number))).respond()
+    }
+    :offer(number, new) => {
+      viewer.permit_deciding_for(new.village)
+      game.offer(number, new.village, new.days)
+      http.json_of(200, views.of_project(game.plan.project(number)))
+    }
+    :cancel(number) => {
+      viewer.permit_deciding_for(game.plan.project(number).village)
+      game.cancel(number)
+      http.empty(204)
+    }
+  }
 }
 
 fn explain(refusal: Refusal) -> error.Error {

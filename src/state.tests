@@ -89,7 +89,7 @@ test "within a year, the valley and the cost of its works stay as they are" {
   who = each("ann", "bo")
   expect not may_change(who, game => game.river.reaches[0].villages[0].bank_height += 1)
   expect not may_change(who, game => game.sacks["Upton"] = 1_000)
-  expect not may_change(who, game => game.seed = 8)
+  expect not may_change(who, game => game = game.with_seed(8))
 
   var stronger = four_villages()
   stronger.reaches[0].villages[0].workdays += 1
@@ -156,14 +156,14 @@ test "a year ends with a report on its own plan, river and flood" {
 
   var other = stored_game(with_one_game())
   match each(0..4) {
-    0 => other.seed = 8
+    0 => other = other.with_seed(8)
     1 => other.plan.cancel(1)
     2 => _ = other.propose("Ferry", :move_granary, 0)
     else => other.river.reaches[0].villages[0].homes += 1
   }
 
   past = other.end_year()
-  other.seed = 7
+  other = other.with_seed(7)
   expect not may_end_year("ann", other, past)
 }
 
@@ -172,7 +172,7 @@ test "the next year follows from the report" {
   past = next.end_year()
   match each(0..8) {
     0 => next.year += 1
-    1 => next.seed = 8
+    1 => next = next.with_seed(8)
     2 => next.sacks["Upton"] += 1
     3 => next.sacks["Nowhere"] = 1
     4 => next.sacks.clear()

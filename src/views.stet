@@ -3,7 +3,7 @@
 import json { Json }
 import ./access { Viewer }
 import ./game { Game }
-import ./plan { Project }
+import ./plan { Plan, Project }
 import ./river { River, Village }
 import ./works { Work }
 
@@ -35,15 +35,20 @@ pub fn of_project(project: Project) -> ProjectView {
 // `possible_works` has the days that each would take.
 pub data Standing { name: Text, sacks: Int, free_days: Int, possible_works: Map<Text, Int> }
 
-fn standing(game: Game, village: Village) -> Standing {
-  possible = Work.all.filter(work => work.obstacle(village) is none)
-  Standing {
-    name: village.name,
-    sacks: game.sacks.get(village.name) else 0,
-    free_days: game.plan.free_days(village.name) catch _ { panic("a plan has every village") },
-    possible_works: Map.of(possible, work => (work.name, work.days_needed(village))),
-  }
+// These aren't given the whole game, so that they can't depend on its seed.
+fn standings(river: River, plan: Plan, sacks: Map<Text, Int>) -> List<Standing> {
+  river.villages().map(village => {
+    possible = Work.all.filter(work => work.obstacle(village) is none)
+    Standing {
+      name: village.name,
+      sacks: sacks.get(village.name) else 0,
+      free_days: plan.free_days(village.name) catch _ { panic("a plan has every village") },
+      possible_works: Map.of(possible, work => (work.name, work.days_needed(village))),
+    }
+  })
 }
+
+fn of_plan(plan: Plan) -> List<ProjectView> { plan.projects.map(project => of_project(project)) }
 
 pub data GameView is Json {
   id: Text,
@@ -66,7 +71,7 @@ pub fn of_game(id: Str, game: Game, viewer: Viewer) -> GameView {
     year: game.year,
     is_over: game.is_over(),
     river: game.river,
-    villages: game.river.villages().map(village => standing(game, village)),
-    projects: game.plan.projects.map(project => of_project(project)),
+    villages: standings(game.river, game.plan, game.sacks),
+    projects: of_plan(game.plan),
   }
 }
