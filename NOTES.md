@@ -10,14 +10,20 @@
 - **Does water that comes through a break count as a spill?** We take it so. A broken bank is a
   lower bank, and water crosses it only when it stands above what's left.
 - **May the facilitator act for a village?** We allow it, since a workshop may have one computer.
+- **Should a seed that's easy to guess be refused?** We accept any, so that a workshop can be
+  replayed. But reports show each flood, so a player who has this program can try small seeds until
+  one fits, and then knows the floods to come. A random seed is one of 10^15.
 
 ## Rules that must always hold
 1. Every unit of water that enters the valley is stored, soaked up or passed downstream.
 2. A bank spills only when the water stands above it, and only a neglected bank breaks.
 3. A project is blamed for our losses only if the same flood, rerun without it, does us less damage.
+   We hear of every project that raised or lowered them, and by how much.
 4. We never give more days of work than we have, and nothing is built until its days are all given.
 5. Only our own players and the facilitator decide for our village, and outsiders can't see our game.
-6. A year's flood comes once, and its report never changes afterward.
+6. A year's flood comes once, and its report never changes afterward. Our river and sacks change only
+   then, and as that report says.
+7. Players are told nothing of the seed but the floods that have already come.
 
 ## Other rules
 **Floods**

@@ -82,22 +82,53 @@ A project is built only if all its days have been given when the flood comes. A 
 
 ## What's proved, and what isn't
 
-Proved, for every river and flood whose run finishes:
-- Every unit of water that enters is stored, soaked up or passed downstream, and the report's totals
-  say so.
-- A bank spills only on a day when the water stands above it. It stands at its full height unless it
-  broke, only a neglected bank breaks, and a village whose bank never spilled stays dry.
-- A project is blamed for a village's losses only if they're less in the rerun without it, and is
-  credited only if they're more. Every built project is rerun. That a rerun's river differs by just
-  that work is only tested.
-- No village gives more days than the year's plan allows it, and nothing is built until all its days
-  are given.
-- The check that opens a game lets in only its facilitator and players, and the check on deciding for
-  a village passes only its players and the facilitator. That each route makes the right check is
-  only tested.
+The proofs cover every call that finishes, and take the server library's word for its store and for
+who is signed in. That a request doesn't panic, and that a valid one is accepted, are only tested.
 
-Checked on every change to the stored data: only those in a game change it, a seat takes an
-invitation, and a report is never edited.
+**Water.** Every unit that enters is stored, soaked up or passed downstream, and a report's four
+totals are those amounts. A bank spills only on a day when its recorded level is above it. It stands
+at its full height unless it broke, only a neglected bank breaks, and a village whose bank never
+spilled stays dry. How high the water stands, how much spills or soaks in, when a neglected bank
+gives way and what the water destroys are only tested.
 
-Only tested: how much water spills and what it destroys, the report's sentences and JSON, that a seed
-repeats its floods, and that a year ends once, whole, through races, crashes and disk faults.
+**Blame.** Every built project is rerun under the same flood, on a river that lacks that one work and
+differs in nothing else. A village's `raised_by` has just the projects without which it loses less,
+and its `lowered_by` just those without which it loses more, each with the exact difference. A
+project's `harmed` and `spared` have those same losses, and leave no village out. Nobody is blamed
+for a village that stayed dry. These proofs count losses with the program's own function, and stop at
+the record that's written as JSON. That count, the JSON, the sentences, the order of the lists and
+`harvest_given_up` are only tested.
+
+**Work.** No village gives more days than it has, and nothing is built until all its days are given.
+Every project that has them is built, and the rest lapse. How many days a work takes, and when it
+can't be done, are only tested.
+
+**Years.** Ending a year makes a report on that game's river, staffed projects and flood. Each village
+then gains its harvest less its losses, keeps its works and what's left of its bank, and gains a
+year's wear. The shape of a seed's floods is only tested.
+
+**The seed.** Changing it changes nothing in a game as a player reads it, in its entry in their list,
+or in the answer to a proposal, an offer or a cancellation, even a refusal. That's proved of the
+functions that make those replies (src/secrecy.stet), and says nothing of timing. The compiler checks
+that only the function that shows it to the facilitator takes it out of a game, and that only the
+flood's route and the store's rules work out a flood. That the whole server, with its reports, gives
+away no more than the floods that have come is only tested. Those floods are enough to find a small
+seed such as 7, so leave `seed` out if players mustn't.
+
+**Stored data.** These are proved for every route, and also checked on every change:
+- Only those in a game change it. A player changes only their own village's projects and the days
+  that it gives.
+- A game starts fresh, and its seed never changes. Its river and sacks change only as a year ends.
+- Only the facilitator ends a year. That saves a report on its plan, villages and flood, and the next
+  year follows from it. A report is saved at no other time, and is never edited. That the route saves
+  the report's levels, losses and blame as they were worked out is only tested.
+- Only the facilitator invites players, and a seat takes an invitation to that village.
+
+The limits on how many games, players and invitations there may be are only checked on every change.
+It's also proved that a game is opened only for its facilitator and players. That an outsider can't
+tell that it exists is only tested.
+
+**Tests.** src/model.tests is a plain model of the game, which shares no logic with the program. It
+checks every number in six years of reports on drawn rivers, and the server's replies as four people
+make drawn moves between crashes. Other tests show that a year ends once, whole, through races,
+crashes and disk faults, and play the largest game on the built server.
