@@ -13,8 +13,8 @@ fn add_seat(edit state: State, id: Str, member: Str, village: Str = "Upton") {
   state.seats.put((id, member), Private("ann", Seat { player_name: member, village }))
 }
 
-fn add_invitation(edit state: State, hash: Str) {
-  state.invitations.put(("g", hash), Private("ann", Invitation { village: "Upton" }))
+fn add_invitation(edit state: State, hash: Str, id: Str = "g") {
+  state.invitations.put((id, hash), Private("ann", Invitation { village: "Upton" }))
 }
 
 fn add_past_year(edit state: State, year: Int, seed: weather.Seed) {
@@ -227,4 +227,15 @@ test "a removed member's games and seats are deleted, and nobody else's are" {
   state.remove_member(edit tx, "ann")
   expect state.games.all().keys() == ["h"] and state.seats.all().keys() == [("h", "bo")]
   expect state.invitations.size() == 0 and state.past_years.size() == 0
+}
+
+test "deleting an account doesn't remove all of its games in one change" {
+  var state = State {}, tx = saved_state.fake_tx("ann", Moment.epoch())
+  for id in 0..100 {
+    add_game(edit state, "ann", "{id}")
+    for hash in 0..200 { add_invitation(edit state, "{hash}", "{id}") }
+  }
+
+  state.remove_member(edit tx, "ann")
+  expect state.games.size() == 99 and state.invitations.size() == 99 * 200
 }
