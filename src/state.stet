@@ -87,6 +87,14 @@ fn State.village_of(self, member: Str, game_id: Str) -> Text? {
   opened(try @seats.get((game_id, member))).village
 }
 
+fn State.row_count(self) -> Int {
+  State { games, seats, invitations, past_years } = self
+  games.size() + seats.size() + invitations.size() + past_years.size()
+}
+
+const max_places = 200  // a game's players and unused invitations
+const max_rows_per_game = 1 + max_places + game.last_year
+
 pub State is saved_state.Stored {
   keeps_members = true
 
@@ -216,7 +224,7 @@ pub State is saved_state.Stored {
     proved require kept_ends_its_year
 
     has_room = invitations.all_changes(before.invitations, ((id, _), _, _) => {
-      seats.count_under(id) + invitations.count_under(id) <= 200
+      seats.count_under(id) + invitations.count_under(id) <= max_places
     })
 
     tx.guard_rule(
@@ -246,5 +254,9 @@ pub State is saved_state.Stored {
       within_limit,
       message: "You have 100 games already. Delete one first.",
     )
+
+    // Every other game's moves wait for a change.
+    is_small = (after.row_count() - before.row_count()).abs() <= max_rows_per_game
+    tx.guard_rule("a change adds or removes no more rows than one game can have", is_small)
   }
 }

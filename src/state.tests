@@ -220,6 +220,18 @@ test "a facilitator has at most 100 games" {
   expect not is_allowed("ann", state => for i in 1..101 { add_game(edit state, "ann", "{i}") })
 }
 
+test "a change adds or removes no more rows than one game can have" {
+  (deleted, is_within) = each((1, true), (2, false))
+  var before = with_one_game(), tx = saved_state.fake_tx("ann", Moment.epoch())
+  for i in 3..200 { add_invitation(edit before, "{i}") }
+  for year in 2..=50 { add_past_year(edit before, year, 7) }
+  add_game(edit before, "ann", "h")
+  var after = copy before
+  for id in ["g", "h"][..deleted] { after.remove_game(id) }
+  saved_state.run_rules(before, after, edit tx)
+  expect (tx.broken_rule is none) == is_within
+}
+
 test "a removed member's games and seats are deleted, and nobody else's are" {
   var state = with_one_game(), tx = saved_state.fake_tx("ann", Moment.epoch())
   add_game(edit state, "eve", "h")
@@ -236,6 +248,9 @@ test "deleting an account doesn't remove all of its games in one change" {
     for hash in 0..200 { add_invitation(edit state, "{hash}", "{id}") }
   }
 
+  before = copy state
   state.remove_member(edit tx, "ann")
+  saved_state.run_rules(before, state, edit tx)
+  expect tx.broken_rule is none
   expect state.games.size() == 99 and state.invitations.size() == 99 * 200
 }
