@@ -3,7 +3,9 @@ import json { Json }
 import tasks
 import server/access_test { Customer }
 import server/request_search
-import server/scenarios { TestClient, anonymous, as_user, becomes_true, day, kill, start, wait }
+import server/scenarios {
+  TestClient, anonymous, as_user, becomes_true, day, kill, start, stored_rows, wait,
+}
 import server/two_worlds
 import ./model { Model }
 import ./samples
@@ -409,6 +411,31 @@ test "people find their own games, until the facilitator deletes one or leaves" 
     expect bo.get("{games[0]}/years/1/report").status() == 404
     expect ann.delete("/me").status() == 204
     expect becomes_true(1m, () => bo.get("/games").int_at("games.size") == 1)
+  })
+}
+
+test "whatever fails, a deleted account's rows all go, and any other account's all stay"
+    with scenarios {
+  set_time_limit(2m)
+  with_server(() => {
+    (ann, bo) = (sign_up("ann"), sign_up("bo"))
+    for _ in 0..2 {
+      game = start_game(ann)
+      _ = (seat(ann, game, bo, "Ferry"), invite(ann, game, "Upton"))
+      expect ann.post("{game}/years/1/flood", "").status() == 201
+    }
+
+    bos_game = start_game(bo)
+    _ = seat(bo, bos_game, ann, "Upton")
+    simulate(() => {
+      _ = ann.delete("/me")
+      wait(1s)
+    })
+
+    wait(5m)
+    rows = ["games", "seats", "invitations", "past_years"].map(name => stored_rows(name).size)
+    expect (ann.get("/games").status(), rows) is (401, [1, 0, 0, 0]) | (200, [3, 3, 2, 2])
+    expect bo.get(bos_game).status() == 200
   })
 }
 

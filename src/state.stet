@@ -62,18 +62,16 @@ pub fn State.remove_game(edit self, id: Str) {
   _ = @past_years.remove_range(:under(id))
 }
 
-// Deletes a removed member's games, and their seats in other people's. The library calls it as that
-// member.
-pub fn State.remove_member(edit self, edit tx: Tx, _member_id: Str) {
-  for id in @games.all_with_key(it => it.facilitator, tx.user_id).keys() {
-    invariant every other: Text {
-      @games.row(other) is none or identical(@games.row(other), (old @games).row(other))
-    }
-
+// Deletes one of a removed member's games, or once those are gone, their seats in other people's.
+// The library calls it as that member, in a new change each time, until it returns false.
+pub fn State.clean_up_member(edit self, edit tx: Tx, _member_id: Str) -> Bool {
+  if @games.all_with_key(it => it.facilitator, tx.user_id).keys() is [id, ..] {
     @remove_game(id)
+    return true
   }
 
   for key in @seats.all_with_key(it => it.member, tx.user_id).keys() { @seats.remove(key) }
+  false
 }
 
 // Only the rules may call these, which a claim in main.stet sees to.

@@ -236,7 +236,7 @@ test "a removed member's games and seats are deleted, and nobody else's are" {
   var state = with_one_game(), tx = saved_state.fake_tx("ann", Moment.epoch())
   add_game(edit state, "eve", "h")
   for member in ["ann", "bo"] { add_seat(edit state, "h", member) }
-  state.remove_member(edit tx, "ann")
+  while state.clean_up_member(edit tx, "ann") {}
   expect state.games.all().keys() == ["h"] and state.seats.all().keys() == [("h", "bo")]
   expect state.invitations.size() == 0 and state.past_years.size() == 0
 }
@@ -249,7 +249,7 @@ test "deleting an account doesn't remove all of its games in one change" {
   }
 
   before = copy state
-  state.remove_member(edit tx, "ann")
+  expect state.clean_up_member(edit tx, "ann")
   saved_state.run_rules(before, state, edit tx)
   expect tx.broken_rule is none
   expect state.games.size() == 99 and state.invitations.size() == 99 * 200
