@@ -1,5 +1,5 @@
-// Plays the largest game on the built server, with real sockets and files. It gets the program's
-// path in PROGRAM, a free port in PORT, and its address in URL.
+// Plays the largest game on the built server, with real sockets and files, and then fills an
+// account. It gets the program's path in PROGRAM, a free port in PORT, and its address in URL.
 import exec
 import json { Json }
 import settings
@@ -53,21 +53,44 @@ fn play_year(api: web.Client, id: Str, year: Int) -> Report {
   report
 }
 
-// Starts the server, and waits until it says that it's ready.
+// Starts the rest of the 100 games that a facilitator may have, and plays each to its end.
+fn fill_account(api: web.Client) {
+  for _ in 1..100 {
+    id = api.post_json<Started>("/games", largest_game()).id
+    for year in 1..=50 {
+      _ = api.post_json<Report>("/games/{id}/years/{year}/flood", `{}`)
+    }
+  }
+}
+
+fn sign_up(name: Str) -> web.Client {
+  url = settings.url("URL") else panic("URL isn't set")
+  var api = web.Client { site: web.site(url) }
+  login = Login { name, password: "a long password" }
+  token = api.post_json<Joined>("/join", json.encode(login)).token
+  api.auth = web.bearer_from_secret(copy token, url)
+  api
+}
+
+// Starts the server, with less memory than one account's reports take, and waits until it says that
+// it's ready.
 fn start() -> exec.Child {
   program = settings.program("PROGRAM") else panic("PROGRAM isn't set")
-  options = exec.Start { output: :pipe, error: :inherit, overrides: exec.any_environment() }
+  options = exec.Start {
+    output: :pipe,
+    error: :inherit,
+    settings: [exec.EnvVar { name: "STET_MEMORY", value: "96M" }],
+    overrides: exec.any_environment(),
+  }
+
   :started(server) = exec.start(program, options) else panic("the server didn't start")
   if Exec.stream(server, :output)?.next() is none { panic("the server didn't start") }
   server
 }
 
 fn main() {
-  url = settings.url("URL") else panic("URL isn't set")
-  var api = web.Client { site: web.site(url) }, server = start()
-  login = Login { name: "ann", password: "a long password" }
-  token = api.post_json<Joined>("/join", json.encode(login)).token
-  api.auth = web.bearer_from_secret(copy token, url)
+  var server = start()
+  (api, neighbor) = (sign_up("ann"), sign_up("bo"))
   id = api.post_json<Started>("/games", largest_game()).id
   var reports = List<Report>()
   for year in 1..=50 { reports.push(play_year(api, id, year)) }
@@ -80,6 +103,10 @@ fn main() {
       panic("a report changed")
     }
   }
+
+  // One full account leaves room for another workshop.
+  fill_account(api)
+  _ = play_year(neighbor, neighbor.post_json<Started>("/games", largest_game()).id, 1)
 
   // On Windows, :term is a kill.
   stopped = exec.stop(server, :term, 10s)
