@@ -3,16 +3,20 @@
 import exec
 import json { Json }
 import settings
+import tasks
 import unix
 import web
 
 data Login is Json { name: Text, password: Text }
 data Joined is Json { token: Text }
 data Started is Json { id: Text }
+data Listed is Json { games: List<Started> }
+data Code is Json { code: Text }
 data Project is Json { number: Int }
 data Water is Json { entered: Int, stored: Int, soaked_up: Int, passed_downstream: Int }
 data Report is Json { who_paid: List<Text>, water: Water }
 
+const password = "a long password"
 const works = ["raise_bank", "repair_bank", "move_granary", "set_aside_wetland"]
 
 fn village_name(number: Int) -> Text { number.zero_pad(2) + "🌊".repeat(38) }
@@ -53,12 +57,18 @@ fn play_year(api: web.Client, id: Str, year: Int) -> Report {
   report
 }
 
-// Starts the rest of the 100 games that a facilitator may have, and plays each to its end.
-fn fill_account(api: web.Client) {
+// Starts the rest of the 100 games that a facilitator may have, and gives each all of its
+// invitations and reports. A flood's idempotency key makes the server store its reply too.
+fn fill_account(api: web.Client, player: web.Client) {
   for _ in 1..100 {
     id = api.post_json<Started>("/games", largest_game()).id
+    invitation = json.object().put("village", village_name(0)).finish()
+    codes = List.filled_by(200, _ => api.post_json<Code>("/games/{id}/invitations", invitation))
+    _ = player.post("/games/{id}/players", :json(json.encode(codes[0])))
     for year in 1..=50 {
-      _ = api.post_json<Report>("/games/{id}/years/{year}/flood", `{}`)
+      key = "{id}-{year}"
+      flood = web.Request { method: "POST", headers: [("idempotency-key", key)] }
+      _ = api.request("/games/{id}/years/{year}/flood", flood)
     }
   }
 }
@@ -66,7 +76,7 @@ fn fill_account(api: web.Client) {
 fn sign_up(name: Str) -> web.Client {
   url = settings.url("URL") else panic("URL isn't set")
   var api = web.Client { site: web.site(url) }
-  login = Login { name, password: "a long password" }
+  login = Login { name, password }
   token = api.post_json<Joined>("/join", json.encode(login)).token
   api.auth = web.bearer_from_secret(copy token, url)
   api
@@ -105,8 +115,20 @@ fn main() {
   }
 
   // One full account leaves room for another workshop.
-  fill_account(api)
+  fill_account(api, neighbor)
   _ = play_year(neighbor, neighbor.post_json<Started>("/games", largest_game()).id, 1)
+
+  // And it can be deleted.
+  _ = api.request("/me", web.Request {
+    method: "DELETE",
+    body: :json(json.object().put("password", password).finish()),
+  })
+
+  deadline = Clock.monotonic() + 1m
+  while neighbor.get_json<Listed>("/games").games.size > 1 {
+    if Clock.monotonic() > deadline { panic("a deleted account's games are still there") }
+    _ = tasks.sleep(100ms)
+  }
 
   // On Windows, :term is a kill.
   stopped = exec.stop(server, :term, 10s)
