@@ -32,6 +32,9 @@ post $game/years/1/flood '{}' | field who_paid
 > Upton's higher bank saved Upton 217 sacks. In flood losses, it cost Ferry 89 sacks, Lowfield 29
 > sacks and Millbrook 29 sacks. The work took 20 days from Upton and 5 days from Ferry.
 
+Games are held in memory, and reports are read from the disk. An older build's reports are moved
+there at the first start, after which that build can't open the data, so back it up first.
+
 ## Routes
 
 Whoever starts a game is its facilitator, and may act for any village. A player acts for their own.

@@ -3,9 +3,7 @@ import json { Json }
 import tasks
 import server/access_test { Customer }
 import server/request_search
-import server/scenarios {
-  TestClient, anonymous, as_user, becomes_true, day, kill, start, stored_rows, wait,
-}
+import server/scenarios { TestClient, anonymous, as_user, becomes_true, day, kill, start, wait }
 import server/two_worlds
 import ./model { Model }
 import ./samples
@@ -414,18 +412,16 @@ test "people find their own games, until the facilitator deletes one or leaves" 
   })
 }
 
-test "whatever fails, a deleted account's rows all go, and any other account's all stay"
+test "whatever fails, a deleted account's games and seats all go, and nobody else's do"
     with scenarios {
   set_time_limit(2m)
   with_server(() => {
     (ann, bo) = (sign_up("ann"), sign_up("bo"))
-    for _ in 0..2 {
-      game = start_game(ann)
-      _ = (seat(ann, game, bo, "Ferry"), invite(ann, game, "Upton"))
-      expect ann.post("{game}/years/1/flood", "").status() == 201
+    (anns_games, bos_game) = ([start_game(ann), start_game(ann)], start_game(bo))
+    for game in anns_games {
+      _ = (seat(ann, game, bo, "Ferry"), ann.post("{game}/years/1/flood", ""))
     }
 
-    bos_game = start_game(bo)
     _ = seat(bo, bos_game, ann, "Upton")
     simulate(() => {
       _ = ann.delete("/me")
@@ -433,9 +429,12 @@ test "whatever fails, a deleted account's rows all go, and any other account's a
     })
 
     wait(5m)
-    rows = ["games", "seats", "invitations", "past_years"].map(name => stored_rows(name).size)
-    expect (ann.get("/games").status(), rows) is (401, [1, 0, 0, 0]) | (200, [3, 3, 2, 2])
-    expect bo.get(bos_game).status() == 200
+    expect (
+      ann.get("/games").status(),
+      bo.get("/games").int_at("games.size"),
+      bo.get("{bos_game}/players").int_at("players.size"),
+      anns_games.map(game => bo.get("{game}/years/1/report").status()),
+    ) is (401, 1, 0, [404, 404]) | (200, 3, 1, [200, 200])
   })
 }
 

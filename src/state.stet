@@ -20,8 +20,8 @@ pub type State {
   // By game and the hash of a code.
   pub invitations: store.Table<(Text, Text), Private<Invitation>> = store.Table(),
 
-  // By game and year.
-  pub past_years: store.Table<(Text, Int), Private<PastYear>> = store.Table(),
+  // By game and year. One facilitator's reports can take gigabytes.
+  pub past_years: store.Table<(Text, Int), Private<PastYear>, store.OnDisk> = store.Table(),
 }
 
 pub State is store.Tables
