@@ -438,6 +438,20 @@ test "whatever fails, a deleted account's games and seats all go, and nobody els
   })
 }
 
+test "a repeated request doesn't show a player a game that has been deleted" with scenarios {
+  with_server(() => {
+    (ann, bo) = (sign_up("ann"), sign_up("bo"))
+    game = start_game(ann)
+    _ = seat(ann, game, bo, "Upton")
+    write = bo.with_header("idempotency-key", "k")
+      .new_request("POST", "{game}/years/1/projects", proposal("Upton", "raise_bank"))
+
+    expect write.send().status() == 201
+    expect ann.delete(game).status() == 204
+    expect not write.send().contains("Upton")
+  })
+}
+
 test "an old session needs the password to delete the account" with scenarios {
   with_server(() => {
     ann = sign_up("ann")
