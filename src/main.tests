@@ -438,17 +438,40 @@ test "whatever fails, a deleted account's games and seats all go, and nobody els
   })
 }
 
-test "a repeated request doesn't show a player a game that has been deleted" with scenarios {
+type Parting = leaves | is_removed | game_is_deleted | facilitator_leaves
+
+test "however a player loses their seat, a repeated request no longer shows them the game"
+    with scenarios {
+  parting = each(Parting.all)
   with_server(() => {
     (ann, bo) = (sign_up("ann"), sign_up("bo"))
     game = start_game(ann)
-    _ = seat(ann, game, bo, "Upton")
-    write = bo.with_header("idempotency-key", "k")
-      .new_request("POST", "{game}/years/1/projects", proposal("Upton", "raise_bank"))
+    writes = [
+      ("players", invite(ann, game, "Upton")),
+      ("years/1/projects", proposal("Upton", "raise_bank")),
+      ("years/1/projects/1/offers", offer("Upton", 3)),
+    ].map(((path, body)) => {
+      bo.with_header("idempotency-key", path).new_request("POST", "{game}/{path}", body)
+    })
 
-    expect write.send().status() == 201
-    expect ann.delete(game).status() == 204
-    expect not write.send().contains("Upton")
+    replies = writes.map(write => write.send())
+    for at, write in writes {
+      expect replies[at].contains("Upton") and write.send().body == replies[at].body
+    }
+
+    bos_seat = "{game}/players/{replies[0].text_at("id")}"
+    parted = match parting {
+      :leaves => bo.delete(bos_seat)
+      :is_removed => ann.delete(bos_seat)
+      :game_is_deleted => ann.delete(game)
+      :facilitator_leaves => ann.delete("/me")
+    }
+
+    expect parted.status() == 204 and becomes_true(1m, () => bo.get(game).status() == 404)
+    for write in writes {
+      repeat = write.send()
+      expect repeat.status() == 409 and not repeat.contains("Upton")
+    }
   })
 }
 
