@@ -65,7 +65,6 @@ fn take_seat(caller: SignedIn<Text>, request: Request, id: Str, sent: Code) -> R
 fn unseat(caller: SignedIn<Text>, request: Request, id: Str, player: Str) -> Response {
   database.write(request, caller, (state, tx) => {
     access.writer_for(state, tx, id).unseat(edit state, player)
-    tx.withhold_stored_responses(player)
     http.empty(204)
   })
 }

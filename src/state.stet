@@ -96,6 +96,14 @@ const max_rows_per_game = 1 + max_places + game.last_year
 pub State is saved_state.Stored {
   keeps_members = true
 
+  // Whoever loses a seat can't get that game's replies again by repeating an idempotency key.
+  fn add_to_change(before: State, edit after: State, edit tx: Tx) {
+    _ = after.seats.all_changes(before.seats, ((_, member), _, new_row) => {
+      if new_row is none { tx.withhold_stored_responses(member) }
+      true
+    })
+  }
+
   fn rules(before: State, after: State, edit tx: Tx) {
     // A new table won't compile until it's listed here.
     State { games, seats, invitations, past_years } = after
