@@ -70,8 +70,21 @@ pub fn Viewer.permit_deciding_for(self, village: Str) {
   }
 }
 
+// The reader opens all of a facilitator's games, so each function that reads a row claims that it's
+// this game's.
+spec fn Viewer.finds<T>(self, stored: Private<T>?, row: T) -> Bool {
+  stored is some(found) and found.read(@reader) is some(inside) and identical(inside, row)
+}
+
 pub fn Viewer.game(self, state: State) -> Game {
   error.found(error.found(state.games.get(@game_id)).read(@reader))
+}
+
+// On `game` itself, this claim stops the rule on a year's ending from being proved.
+pub proof fn a_viewer_opens_their_own_game(viewer: Viewer, state: State) {
+  claim if viewer.game(state) returns opened {
+    viewer.finds(state.games.row(viewer.game_id), opened)
+  }
 }
 
 pub fn Viewer.save(self, edit state: State, take game: Game) {
@@ -79,6 +92,8 @@ pub fn Viewer.save(self, edit state: State, take game: Game) {
 }
 
 pub fn Viewer.past_year(self, state: State, year: Int) -> PastYear {
+  claim if succeeds { @finds(state.past_years.row((@game_id, year)), result) }
+
   error.found(error.found(state.past_years.get((@game_id, year))).read(@reader))
 }
 
@@ -93,6 +108,10 @@ pub fn Viewer.seed_of(self, game: Game) -> Int? {
 
 // Each player's member id and seat.
 pub fn Viewer.players(self, state: State) -> List<(Text, Seat)> {
+  claim if succeeds {
+    every player in result { @finds(state.seats.row((@game_id, player.0)), player.1) }
+  }
+
   var players = List<(Text, Seat)>()
   for ((_, member_id), stored) in state.seats.all().under(@game_id).to_list() {
     players.push((member_id, error.found(stored.read(@reader))))

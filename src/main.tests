@@ -159,6 +159,39 @@ test "only the facilitator invites players, and one who leaves sees no more" wit
   })
 }
 
+test "nothing that a facilitator does in one game shows in another of theirs" with scenarios {
+  with_server(() => {
+    (ann, bo, cy) = (sign_up("ann"), sign_up("bo"), sign_up("cy"))
+    (earlier, game, later) = (start_game(ann), start_game(ann), start_game(ann))
+    _ = (seat(ann, game, bo, "Upton"), ann.post("{game}/years/1/flood", ""))
+    unused = invite(ann, game, "Ferry")
+    paths: List<Text> = [
+      "/games",
+      game,
+      "{game}/players",
+      "{game}/years/1/report",
+      "{game}/years/2/report",
+    ]
+
+    seen = paths.map(path => bo.get(path).body)
+    for other in [earlier, later] {
+      _ = seat(ann, other, cy, "Upton")
+      expect cy.post("{other}/years/1/projects", proposal("Upton", "raise_bank")).status() == 201
+      for year in 1..=2 {
+        expect ann.post("{other}/years/{year}/flood", "").status() == 201
+      }
+
+      expect paths.map(path => bo.get(path).body) == seen
+      for path in paths[1..] { expect cy.get(path).status() == 404 }
+
+      expect ann.delete("{other}/invitations").status() == 204 and ann.delete(other).status() == 204
+      expect paths.map(path => bo.get(path).body) == seen
+    }
+
+    expect cy.post("{game}/players", unused).status() == 201
+  })
+}
+
 test "an invitation seats one player, in its own game, unless it's withdrawn" with scenarios {
   with_server(() => {
     (ann, players) = (sign_up("ann"), [sign_up("bo"), sign_up("cy")])
