@@ -123,8 +123,8 @@ seed such as 7, so leave `seed` out if players mustn't.
   that it gives.
 - A game starts fresh, and its seed never changes. Its river and sacks change only as a year ends.
 - Only the facilitator ends a year. That saves a report on its plan, villages and flood, and the next
-  year follows from it. A report is saved at no other time, and is never edited. That the route saves
-  the report's levels, losses and blame as they were worked out is only tested.
+  year follows from it. A report is saved at no other time, and is never edited. That the flood's
+  route saves the levels, losses and blame as they were worked out is proved, but isn't checked again.
 - Only the facilitator invites players, and a seat takes an invitation to that village.
 
 The limits on how many games, players and invitations there may be are only checked on every change.

@@ -98,6 +98,8 @@ pub fn Viewer.past_year(self, state: State, year: Int) -> PastYear {
 }
 
 pub fn Viewer.record(self, edit state: State, year: Int, take past: PastYear) {
+  claim @finds(state.past_years.row((@game_id, year)), past)
+
   state.past_years.insert((@game_id, year), Private(@reader.owner, past))
 }
 

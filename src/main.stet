@@ -37,6 +37,11 @@ claim never uses private_rows.read_as except [
 claim never uses game.Game.reveal_seed except [access.Viewer.seed_of]
 claim never uses weather.flood_of except [years.flood, state.State.rules]
 
+// A report is saved just as it was worked out. The store doesn't rerun the floods to check that.
+claim before access.Viewer.record(_, _, _, past) inside years.flood {
+  any game.Game.end_year(_) returned ended { identical(ended, past) }
+}
+
 fn add_routes(edit router: http.Router<Text>) {
   accounts.add_routes(edit router)
   games.add_routes(edit router)
