@@ -89,10 +89,12 @@ The proofs cover every call that finishes, and take the server library's word fo
 who is signed in. That a request doesn't panic, and that a valid one is accepted, are only tested.
 
 **Water.** Every unit that enters is stored, soaked up or passed downstream, and a report's four
-totals are those amounts. A bank spills only on a day when its recorded level is above it. It stands
-at its full height unless it broke, only a neglected bank breaks, and a village whose bank never
-spilled stays dry. How high the water stands, how much spills or soaks in, when a neglected bank
-gives way and what the water destroys are only tested.
+totals are those amounts. A bank spills only on a day when its recorded level is above it. The step
+that takes a day's water past a reach records one level for both banks, and never a higher one than
+the water left in the river can hold. A bank stands at its full height unless it broke, only a
+neglected bank breaks, and a village whose bank never spilled stays dry. That the level isn't too
+low, how much spills or soaks in, when a neglected bank gives way and what the water destroys are
+only tested.
 
 **Blame.** Every built project is rerun under the same flood, on a river that lacks that one work and
 differs in nothing else. A village's `raised_by` has just the projects without which it loses less,

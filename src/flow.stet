@@ -59,6 +59,14 @@ fn pass_day(edit shores: List<Shore>, width: Width, flow: Int) -> Int {
   claim result >= 0 and result + taken(shores) == flow + taken(old shores)
   claim shores.map(shore => shore.village) == (old shores).map(shore => shore.village)
 
+  // Both banks record one level, and the water that stays in the river is enough to stand that
+  // high. So a spill can't be put down to a level that the water never reached.
+  claim every shore in shores {
+    shore.days.last() is some(today)
+      and today.level * width <= result
+      and every other in shores { other.days.last()?.level == today.level }
+  }
+
   // A break lowers the river, so the level is found again afterward.
   level_before_breaks = settle(shores, width, flow)
   for edit shore in shores { shore.strain(level_before_breaks) }
@@ -68,6 +76,7 @@ fn pass_day(edit shores: List<Shore>, width: Width, flow: Int) -> Int {
   spec before = shores
   for at, edit shore in shores {
     invariant rest == flow - before[..at].sum(each => each.exact_intake_at(level))
+    invariant every done in 0..at { shores[done].days.last()?.level == level }
 
     rest -= shore.pass_day(level)
   }

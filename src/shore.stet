@@ -101,7 +101,7 @@ pub fn Shore.strain(edit self, level: Int) {
 // Takes a day's water from a river at this level, and returns how much that was.
 pub fn Shore.pass_day(edit self, level: Int) -> Int {
   claim result == (old self).exact_intake_at(level) and @taken() == (old self).taken() + result
-  claim @village == old @village
+  claim @village == old @village and @days.last()?.level == level
 
   (spilled, into_wetland) = (@spill_at(level), @wetland_room_at(level))
   @days.push(Day { level, bank_height: @bank_height, spilled, into_wetland })
