@@ -211,6 +211,18 @@ test "an invitation seats one player, in its own game, unless it's withdrawn" wi
   })
 }
 
+test "an invitation's code is too long to guess, and isn't kept or logged" with scenarios {
+  with_server(() => {
+    (ann, since) = (sign_up("ann"), scenarios.checkpoint())
+    inviting = ann.with_header("idempotency-key", "k")
+      .new_request("POST", "{start_game(ann)}/invitations", `{"village":"Upton"}`)
+
+    code = inviting.send().text_at("code")
+    expect code.size >= 32 and not inviting.send().contains(code)
+    expect scenarios.count_writes_containing(code) == 0 and not since.was_logged(code)
+  })
+}
+
 test "the facilitator sends the flood, and every player reads the same report" with scenarios {
   with_server(() => {
     (ann, bo) = (sign_up("ann"), sign_up("bo"))
