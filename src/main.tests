@@ -543,6 +543,7 @@ fn set_up_customer(name: Str) -> Customer {
   _ = owner.post("{projects}/1/offers", offer("Ferry", 2))
   _ = owner.post(projects, proposal("Lowfield", "set_aside_wetland"))
   _ = owner.post(projects, proposal("Lowfield", "repair_bank"))
+  _ = owner.post(projects, proposal("Ferry", "move_granary"))
   Customer {
     people: [owner, player],
     leavers: [
