@@ -1,6 +1,9 @@
 # Notes
 
 ## Open questions about the spec
+- **May anyone who can reach the server start games?** We allow it. One account can store hundreds
+  of megabytes on disk and tens in memory, and one address can open 600 accounts an hour, so a
+  stranger could fill a public server. The alternative is for the agency to approve facilitators.
 - **Is a work "new" only in the year that it's built?** We take it so. A bank that was raised last
   year is part of the landscape, and is neither blamed nor thanked for this year's flood.
 - **Who is blamed when two works do harm only together, or when either would have done it alone?**
@@ -11,8 +14,15 @@
   lower bank, and water crosses it only when it stands above what's left.
 - **May the facilitator act for a village?** We allow it, since a workshop may have one computer.
 - **Should a seed that's easy to guess be refused?** We accept any, so that a workshop can be
-  replayed. But reports show each flood, so a player who has this program can try small seeds until
-  one fits, and then knows the floods to come. A random seed is one of 10^15.
+  replayed. But reports show each flood, so any player can try small seeds in games of their own
+  until one fits, and then knows the floods to come. Finding 2027 takes about a second. A random
+  seed is one of 10^15.
+- **Should a village pay to carry up the hill a crop that drowned?** It does, since the 5% comes off
+  the whole crop. So 20 fields can harvest 190 sacks and lose 200. The alternative is to take it off
+  what's left.
+- **Should names that only look alike be refused?** We only refuse those that differ in case, or in
+  how an accent was typed. So a facilitator can give a village a name of invisible characters, or two
+  villages names that differ by one. Some scripts need such characters.
 
 ## Rules that must always hold
 1. Every unit of water that enters the valley is stored, soaked up or passed downstream.
@@ -62,7 +72,9 @@ down for the village as a whole.
 - Anyone may join and start games. A village may have several players, and a player has one village.
   Using a second invitation moves them.
 - Removing a player also withdraws the game's unused invitations. What they planned stays.
-- Deleting an account deletes the games that it facilitates, for everyone.
+- Deleting an account deletes the games that it facilitates, for everyone, over the next few seconds.
+- Once a player has lost a seat, a repeat of any of their earlier idempotency keys gets 409, and not
+  the first reply.
 
 **Sizes**
 - A game lasts up to 50 years, and has up to 12 reaches, at least two villages with different names,

@@ -115,10 +115,11 @@ year's wear. The shape of a seed's floods is only tested.
 **The seed.** Changing it changes nothing in a game as a player reads it, in its entry in their list,
 or in the answer to a proposal, an offer or a cancellation, even a refusal. That's proved of the
 functions that make those replies (src/secrecy.stet), and says nothing of timing. The compiler checks
-that only the function that shows it to the facilitator takes it out of a game, and that only the
-flood's route and the store's rules work out a flood. That the whole server, with its reports, gives
-away no more than the floods that have come is only tested. Those floods are enough to find a small
-seed such as 7, so leave `seed` out if players mustn't.
+that only the game's own module reads it, that `reveal_seed` is called only by the function that shows
+it to the facilitator, and that only the flood's route and the store's rules work out a flood. That
+the module hands it out in no other way, and that the whole server, with its reports, gives away no
+more than the floods that have come, are only tested. Those floods are enough to find a small seed
+such as 7, so leave `seed` out if players mustn't.
 
 **Stored data.** These are proved for every route, and also checked on every change:
 - Only those in a game change it. A player changes only their own village's projects and the days
@@ -129,11 +130,13 @@ seed such as 7, so leave `seed` out if players mustn't.
   route saves the levels, losses and blame as they were worked out is proved, but isn't checked again.
 - Only the facilitator invites players, and a seat takes an invitation to that village.
 
-The limits on how many games, players and invitations there may be are only checked on every change.
-It's also proved that a game is opened only for its facilitator and players. That an outsider can't
-tell that it exists is only tested.
+The limits on how many games, players and invitations there may be, and on how many rows a change
+adds or removes, are only checked on every change. It's also proved that a game, its reports and its
+list of players are opened only for its own facilitator and players. That an outsider can't tell that
+it exists, and that a former player can't fetch an old reply again, are only tested.
 
 **Tests.** src/model.tests is a plain model of the game, which shares no logic with the program. It
 checks every number in six years of reports on drawn rivers, and the server's replies as four people
 make drawn moves between crashes. Other tests show that a year ends once, whole, through races,
-crashes and disk faults, and play the largest game on the built server.
+crashes and disk faults. A script plays the largest game on the built server, and then fills an
+account's quotas and deletes it, in 96 MB of memory.
