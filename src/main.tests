@@ -281,6 +281,38 @@ test "a report that was worked out by hand" with scenarios {
   })
 }
 
+// Plays a year on a river of one reach, and returns the report and the game as it then stands.
+fn first_year(reach: Str, upton_builds: Work? = none) -> (scenarios.Reply, scenarios.Reply) {
+  ann = sign_up("ann")
+  body = new_game.replace(samples.river_json, "\{\"reaches\":[{reach}]}")
+  game = "/games/{ann.post("/games", body).text_at("id")}"
+  if upton_builds is some(work) {
+    expect ann.post("{game}/years/1/projects", proposal("Upton", work.name)).status() == 201
+  }
+
+  (ann.post("{game}/years/1/flood", ""), ann.get(game))
+}
+
+test "a village whose whole crop drowns ends on nothing, wherever its granary is" with scenarios {
+  with_server(() => {
+    (report, game) = first_year(`
+      {"inflow":4000,"villages":[
+        {"name":"Upton","side":"left","homes":0,"bank_height":0,"granary":"hill"},
+        {"name":"Ferry","side":"right","homes":0,"bank_height":0}
+      ]}
+      `)
+
+    for at, harvest in [190, 200] {
+      expect report.int_at("villages.{at}.deepest") == 160
+      for field in ["harvest", "losses.crops", "lost"] {
+        expect report.int_at("villages.{at}.{field}") == harvest
+      }
+
+      expect game.int_at("villages.{at}.sacks") == 0
+    }
+  })
+}
+
 // Ann facilitates, Bo plays for Upton, Cy for Ferry, and Eve isn't in the game.
 type Person = ann | bo | cy | eve
 
