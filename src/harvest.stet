@@ -29,6 +29,8 @@ pub fn Losses.total(self) -> Int { @crops + @homes + @granary }
 pub fn losses(village: Village, depth: Int) -> Losses {
   require depth >= 0
   claim result.crops >= 0 and result.homes >= 0 and result.granary >= 0
+  claim result.crops <= expected(village)
+  claim if depth >= 100 { result.crops == expected(village) }
   claim if depth == 0 { result.total() == 0 }
   claim if village.granary is :hill { result.granary == 0 }
 

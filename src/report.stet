@@ -60,6 +60,7 @@ fn account_of(village: Str, run: Run, untouched: Run) -> Account {
   claim result.harvest == harvest_in(run, village)
   claim result.losses.total() == losses_in(run, village)
   claim result.losses_with_no_works == losses_in(untouched, village)
+  claim 0 <= result.losses.crops <= result.harvest
 
   shore = run.shore_of(village)
   Account {
@@ -109,6 +110,10 @@ pub fn make(river: River, built: [Project], flood: Flood) -> Report {
       and account.losses.total() == losses_in(result.run, name)
       and account.losses_with_no_works == losses_in(run_with(river, [], flood), name)
   }
+
+  // A flood never takes more of a crop than was harvested. This can't be a claim on Account, since
+  // some saved reports break it, and they have to stay readable.
+  claim every _, account in result.accounts { 0 <= account.losses.crops <= account.harvest }
 
   // No project escapes its rerun.
   claim identical(result.findings.map(finding => finding.project), built)

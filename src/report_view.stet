@@ -105,6 +105,7 @@ fn village_year(report: Report, shore: Shore) -> VillageYear {
     and result.deepest == shore.deepest
   claim report.accounts.get(result.name) is some(own)
     and result.harvest == own.harvest
+    and result.losses == own.losses
     and result.lost == own.losses.total()
     and result.lost_with_no_new_works == own.losses_with_no_works
 
