@@ -17,9 +17,6 @@
   replayed. But reports show each flood, so any player can try small seeds in games of their own
   until one fits, and then knows the floods to come. Finding 2027 takes about a second. A random
   seed is one of 10^15.
-- **Should a village pay to carry up the hill a crop that drowned?** It does, since the 5% comes off
-  the whole crop. So 20 fields can harvest 190 sacks and lose 200. The alternative is to take it off
-  what's left.
 - **Should names that only look alike be refused?** We only refuse those that differ in case, or in
   how an accent was typed. So a facilitator can give a village a name of invisible characters, or two
   villages names that differ by one. Some scripts need such characters.
@@ -34,6 +31,7 @@
 6. A year's flood comes once, and its report never changes afterward. Our river and sacks change only
    then, and as that report says.
 7. Players are told nothing of the seed but the floods that have already come.
+8. A flood never takes more of our crop than that year's harvest.
 
 ## Other rules
 **Floods**
@@ -54,11 +52,14 @@
 
 **Losses** go by the deepest water on the fields, before that day's soaking. Each kind is rounded
 down for the village as a whole.
-- A field yields 10 sacks, and loses 1% for each centimeter. A home loses a sack for each 25 cm above
-  30 cm, up to 230 cm. A riverside granary loses 4 sacks for each home in more than 50 cm.
+- A village's harvest is 10 sacks a field, less a hill granary's 5%, whatever the flood. It loses 1%
+  of that harvest for each centimeter, up to 100%.
+- A home loses a sack for each 25 cm above 30 cm, up to 230 cm. A riverside granary loses 4 sacks for
+  each home in more than 50 cm.
 - A wetland's or a granary's cost in harvest is reported apart from flood losses. It's negative for a
   granary that comes back down.
-- Fields that became wetland have no crop to lose, and that counts in what the wetland saved.
+- Fields that became wetland have no crop to lose, and sacks that were spent on carrying can't drown.
+  That counts in what the wetland or the granary move saved or cost.
 - A village's sacks can go below zero, and it plays on.
 
 **Projects**

@@ -36,7 +36,7 @@ pub fn losses(village: Village, depth: Int) -> Losses {
 
   is_granary_wet = village.granary is :riverside and depth > granary_floor
   Losses {
-    crops: village.fields * sacks_per_field * min(depth, crops_drowned) / crops_drowned,
+    crops: expected(village) * min(depth, crops_drowned) / crops_drowned,
     // Each home loses a sack for every 25 cm of water indoors.
     homes: village.homes * (depth.clamp(doorstep, homes_ruined) - doorstep) / 25,
     granary: if is_granary_wet { village.homes * sacks_stored_per_home } else { 0 },

@@ -271,13 +271,15 @@ test "a report that was worked out by hand" with scenarios {
     // Upton's fields stand in 25, 45, 68, 93, 92, 82 and 72 cm, and soak up 10 cm each day.
     expect report.json_at("water")
       == `{"entered":5860,"stored":620,"soaked_up":700,"passed_downstream":4540}`
-    expect report.json_at("villages.0.losses") == `{"crops":93,"homes":63,"granary":0}`
+    expect report.json_at("villages.0.losses") == `{"crops":88,"homes":63,"granary":0}`
     expect report.int_at("villages.0.lost_with_no_new_works") == 93 + 63 + 100
+    expect report.int_at("villages.0.harvest") == 95
+    expect report.int_at("villages.0.lowered_by.0.sacks") == 105
     expect report.int_at("built.size") == 1 and report.int_at("built.0.harvest_given_up") == 5
     expect report.json_at("lapsed")
       == `[{"number":2,"village":"Ferry","work":"repair_bank","days_needed":10,"days_short":7,`
         + `"days_given":{"Ferry":3}}]`
-    expect ann.get("/games/{id}").int_at("villages.0.sacks") == 95 - 93 - 63
+    expect ann.get("/games/{id}").int_at("villages.0.sacks") == 95 - 88 - 63
   })
 }
 
@@ -310,6 +312,42 @@ test "a village whose whole crop drowns ends on nothing, wherever its granary is
 
       expect game.int_at("villages.{at}.sacks") == 0
     }
+  })
+}
+
+test "a granary that comes down is blamed for the larger harvest's losses too" with scenarios {
+  with_server(() => {
+    reach = `
+      {"width":10,"inflow":1000,"villages":[
+        {"name":"Upton","side":"left","fields":10,"homes":25,"bank_height":0,"granary":"hill"},
+        {"name":"Ferry","side":"right"}
+      ]}
+      `
+
+    (report, _) = first_year(reach, upton_builds: :move_granary)
+    expect report.int_at("villages.0.harvest") == 100
+    expect report.json_at("villages.0.losses") == `{"crops":93,"homes":63,"granary":100}`
+    expect report.int_at("villages.0.lost_with_no_new_works") == 151
+    expect report.int_at("villages.0.raised_by.0.sacks") == 105
+    expect report.int_at("built.0.harvest_given_up") == -5
+  })
+}
+
+test "a rerun counts a neighbor's crop from its harvest too" with scenarios {
+  with_server(() => {
+    reach = `
+      {"inflow":4000,"villages":[
+        {"name":"Upton","side":"left"},
+        {"name":"Ferry","side":"right","granary":"hill"}
+      ]}
+      `
+
+    (report, _) = first_year(reach, upton_builds: :raise_bank)
+    expect report.int_at("villages.1.deepest") == 79 and report.int_at("villages.1.harvest") == 190
+    expect report.json_at("villages.1.losses") == `{"crops":150,"homes":58,"granary":0}`
+    expect report.int_at("built.0.harmed.0.losses_without") == 121
+    expect report.int_at("villages.1.raised_by.0.sacks") == 87
+    expect report.int_at("villages.0.lowered_by.0.sacks") == 217
   })
 }
 

@@ -124,7 +124,7 @@ pub data Damage { crops: Int, homes: Int, granary: Int }
 
 fn Land.damage(self) -> Damage {
   Damage {
-    crops: @place.fields * 10 * min(@deepest, 100) / 100,
+    crops: @place.harvest() * min(@deepest, 100) / 100,
     homes: if @deepest > 30 { @place.homes * (min(@deepest, 230) - 30) / 25 } else { 0 },
     granary: if @place.granary == "riverside" and @deepest > 50 { @place.homes * 4 } else { 0 },
   }
