@@ -34,6 +34,22 @@ test "a facilitator's river is kept, with its defaults filled in" with scenarios
   })
 }
 
+fn titled(title: Str) -> Text { new_game.replace(`"Workshop"`, json.quote(title)) }
+
+test "a title can't have control characters, but may have spaces at its ends" with scenarios {
+  with_server(() => {
+    ann = sign_up("ann")
+    for title in ["\u{1b}[2J\n", "a\u{0}b", "\u{202e}abc"] {
+      refused = ann.post("/games", titled(title))
+      expect refused.status() == 400 and refused.text_at("field") == "title"
+    }
+
+    expect ann.get("/games").int_at("games.size") == 0
+    expect ann.post("/games", titled(" Atelier de l'été ")).status() == 201
+    expect ann.get("/games").text_at("games.0.title") == " Atelier de l'été "
+  })
+}
+
 test "a game is started once for each idempotency key, even across a crash" with scenarios {
   with_server(() => {
     ann = sign_up("ann").with_header("idempotency-key", "k")
