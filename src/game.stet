@@ -15,6 +15,9 @@ pub const last_year = 50
 
 pub type Title = Text where 1 <= it.char_count() <= 100
 
+// Whether it's safe to show this title on a player's terminal.
+pub fn is_printable(title: Str) -> Bool { not title.char_list().any(c => c.is_unsafe_to_print()) }
+
 pub type Game {
   pub title: Title,
   seed: Seed,  // It foretells every flood, so other modules can't read it.

@@ -50,6 +50,25 @@ test "a title can't have control characters, but may have spaces at its ends" wi
   })
 }
 
+// Most control characters are among the first 160, and the rest are near U+2000.
+type Offset = Int where 0 <= it < 160
+
+test "a title refuses the characters that a village's name does, and no others" (
+  offset: Offset,
+  other: Char,
+) with scenarios {
+  with_server(() => {
+    ann = sign_up("ann")
+    for c in [Char.of(u32(offset)), Char.of(u32(0x2000 + offset)), other].filter_map(each => each) {
+      as_name = ann.post("/games", new_game.replace(`"Ferry"`, json.quote("a{c}b")))
+      expect as_name.status() == if c.is_unsafe_to_print() { 400 } else { 201 }
+      for title in ["{c}b", "a{c}b", "a{c}"] {
+        expect ann.post("/games", titled(title)).status() == as_name.status()
+      }
+    }
+  })
+}
+
 test "a game is started once for each idempotency key, even across a crash" with scenarios {
   with_server(() => {
     ann = sign_up("ann").with_header("idempotency-key", "k")

@@ -136,6 +136,17 @@ pub State is saved_state.Stored {
       tx.keeps_rule("a game starts in its first year, on a river that can be played", starts_fresh)
     proved require kept_starts_fresh
 
+    // Some saved games have such a title already, and they play on with it.
+    titles_print = games.all_new_values(
+      before.games,
+      row => opened(row).title,
+      title => game.is_printable(title),
+    )
+
+    kept_titles_print =
+      tx.keeps_rule("no game is given a title with control characters", titles_print)
+    proved require kept_titles_print
+
     stands_still = games.all_changes(before.games, (_, old_row, new_row) => {
       was = opened(old_row else return true)
       now = opened(new_row else return true)

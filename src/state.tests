@@ -85,6 +85,13 @@ test "a game starts in its first year, on a river that can be played" {
   expect not is_allowed("eve", state => state.games.put("h", Private("eve", game)))
 }
 
+test "no game is given a title with control characters" {
+  (title, is_fine) = each((" Été ", true), ("a\nb", false), ("\u{202e}abc", false))
+  started = Private("eve", Game(title, 7, four_villages()))
+  expect is_allowed("eve", state => state.games.put("h", started)) == is_fine
+  expect may_change("ann", game => game.title = title) == is_fine
+}
+
 test "within a year, the valley and the cost of its works stay as they are" {
   who = each("ann", "bo")
   expect not may_change(who, game => game.river.reaches[0].villages[0].bank_height += 1)
