@@ -77,6 +77,11 @@ down for the village as a whole.
 - Once a player has lost a seat, a repeat of any of their earlier idempotency keys gets 409, and not
   the first reply.
 
+**Titles**
+- A title has 1 to 100 characters, and none that's refused inside a village's name: control
+  characters, line breaks and marks that change the text's direction. Spaces at its ends are kept.
+- A game that was saved with such a character keeps its title, and plays on.
+
 **Sizes**
 - A game lasts up to 50 years, and has up to 12 reaches, at least two villages with different names,
   and up to 200 players and unused invitations.

@@ -125,6 +125,7 @@ such as 7, so leave `seed` out if players mustn't.
 - Only those in a game change it. A player changes only their own village's projects and the days
   that it gives.
 - A game starts fresh, and its seed never changes. Its river and sacks change only as a year ends.
+- No game is given a title with control characters. One that an older build saved may have them.
 - Only the facilitator ends a year. That saves a report on its plan, villages and flood, and the next
   year follows from it. A report is saved at no other time, and is never edited. That the flood's
   route saves the levels, losses and blame as they were worked out is proved, but isn't checked again.

@@ -38,6 +38,7 @@ pub fn Game.with_seed(self, seed: Seed) -> Game { Game { ..self, seed } }
 pub fn Game.new(title: Title, seed: Seed, river: River) -> Game {
   claim result.title == title and result.seed == seed and result.river == river
   claim if river.flaw() is none { result.is_new() }
+  claim is_printable(result.title) == is_printable(title)
 
   Game { title, seed, river, plan: Plan(river) }
 }

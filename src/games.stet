@@ -18,7 +18,10 @@ pub fn add_routes(edit router: http.Router<Text>) {
   router.write("DELETE /games/:id", delete)
 }
 
-data NewGame is Json { title: Title, river: River, seed: Seed? = none }
+// Title itself can't be this strict, or some saved games couldn't be read.
+type NewTitle = Title where game.is_printable(it), "can't have control characters"
+
+data NewGame is Json { title: NewTitle, river: River, seed: Seed? = none }
 
 fn create(caller: SignedIn<Text>, request: Request, new: NewGame) -> Response {
   database.write(request, caller, (state, tx) => {

@@ -39,7 +39,7 @@ fn titled(title: Str) -> Text { new_game.replace(`"Workshop"`, json.quote(title)
 test "a title can't have control characters, but may have spaces at its ends" with scenarios {
   with_server(() => {
     ann = sign_up("ann")
-    for title in ["\u{1b}[2J\n", "a\u{0}b", "\u{202e}abc"] {
+    for title in ["\u{1b}[2J\n", "a\u{0}b", "\u{202e}abc", "", "a".repeat(101)] {
       refused = ann.post("/games", titled(title))
       expect refused.status() == 400 and refused.text_at("field") == "title"
     }
