@@ -31,7 +31,9 @@
 6. A year's flood comes once, and its report never changes afterward. Our river and sacks change only
    then, and as that report says.
 7. Players are told nothing of the seed but the floods that have already come.
-8. A flood never takes more of our crop than that year's harvest.
+8. A flood never takes more of our crop than that year's harvest. A report that was saved
+   under the earlier rule may show more, and it and its scores stay as they are.
+9. Every game and report that an older build saved still opens, and reads the same.
 
 ## Other rules
 **Floods**

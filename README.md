@@ -140,4 +140,5 @@ it exists, and that a former player can't fetch an old reply again, are only tes
 checks every number in six years of reports on drawn rivers, and the server's replies as four people
 make drawn moves between crashes. Other tests show that a year ends once, whole, through races,
 crashes and disk faults. A script plays the largest game on the built server, and then fills an
-account's quotas and deletes it, in 96 MB of memory.
+account's quotas and deletes it, in 96 MB of memory. Another opens two games that an older build
+saved, checks that they and their reports read the same, and plays one of them on.

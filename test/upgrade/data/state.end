@@ -1,0 +1,2 @@
+
+2041441004 12449 17 2 9240
