@@ -1,26 +1,5 @@
 # Notes
 
-## Open questions about the spec
-- **May anyone who can reach the server start games?** We allow it. One account can store hundreds
-  of megabytes on disk and tens in memory, and one address can open 600 accounts an hour, so a
-  stranger could fill a public server. The alternative is for the agency to approve facilitators.
-- **Is a work "new" only in the year that it's built?** We take it so. A bank that was raised last
-  year is part of the landscape, and is neither blamed nor thanked for this year's flood.
-- **Who is blamed when two works do harm only together, or when either would have done it alone?**
-  Each work is rerun alone, as the spec says. So in the first case both are blamed in full, and in
-  the second neither is. The report also gives each village's losses with no new works at all, so
-  that the gap can be seen.
-- **Does water that comes through a break count as a spill?** We take it so. A broken bank is a
-  lower bank, and water crosses it only when it stands above what's left.
-- **May the facilitator act for a village?** We allow it, since a workshop may have one computer.
-- **Should a seed that's easy to guess be refused?** We accept any, so that a workshop can be
-  replayed. But reports show each flood, so any player can try small seeds in games of their own
-  until one fits, and then knows the floods to come. Finding 2027 takes about a second. A random
-  seed is one of 10^15.
-- **Should names that only look alike be refused?** We only refuse those that differ in case, or in
-  how an accent was typed. So a facilitator can give a village a name of invisible characters, or two
-  villages names that differ by one. Some scripts need such characters.
-
 ## Rules that must always hold
 1. Every unit of water that enters the valley is stored, soaked up or passed downstream.
 2. A bank spills only when the water stands above it, and only a neglected bank breaks.
@@ -34,11 +13,14 @@
 8. A flood never takes more of our crop than that year's harvest. A report that was saved
    under the earlier rule may show more, and it and its scores stay as they are.
 9. Every game and report that an older build saved still opens, and reads the same.
+10. While `FACILITATOR_KEY` is set, nobody starts a game without it. The key appears in no reply, log
+    or saved data.
 
 ## Other rules
 **Floods**
 - A flood lasts seven days, and peaks on day 3, 4 or 5 at 70% to 150% of each reach's inflow. It
-  depends only on the seed and the year. A game with no seed gets a random one.
+  depends only on the seed and the year. A game with no seed gets a random one of 10^15. Small seeds
+  are allowed, so that a workshop can be replayed.
 - Water passes every reach on the day that it enters, and never backs up. Both banks of a reach share
   one level, the highest in whole centimeters that the day's water can hold. A side with no village
   takes no water.
@@ -51,6 +33,8 @@
   it's raised. Raising a bank doesn't repair it, and one with no height can't break.
 - Both banks of a reach are tried at the day's level before either breaks. The level is then found
   again, with what's left of them.
+- Water that comes through a break is a spill. A broken bank is a lower bank, and water crosses it
+  only when it stands above what's left.
 
 **Losses** go by the deepest water on the fields, before that day's soaking. Each kind is rounded
 down for the village as a whole.
@@ -64,6 +48,13 @@ down for the village as a whole.
   That counts in what the wetland or the granary move saved or cost.
 - A village's sacks can go below zero, and it plays on.
 
+**Blame**
+- A work is new only in the year that it's built. After that it's part of the landscape, and is
+  neither blamed nor thanked.
+- Each new work is rerun alone. So two that do harm only together are both blamed in full, and of two
+  that would each have done it alone, neither is. A report also gives each village's losses with no
+  new works at all, so that the gap can be seen.
+
 **Projects**
 - A village can plan each kind of work once a year. It can't repair a bank with no wear, raise one
   past 20 m, or give more than half of its land to wetland.
@@ -72,17 +63,28 @@ down for the village as a whole.
 - Days that are unused, or were given to a project that lapsed, don't carry over.
 
 **People**
-- Anyone may join and start games. A village may have several players, and a player has one village.
-  Using a second invitation moves them.
+- Anyone may join. A village may have several players, and a player has one village. Using a second
+  invitation moves them.
+- The facilitator may act for any village, since a workshop may have one computer.
 - Removing a player also withdraws the game's unused invitations. What they planned stays.
 - Deleting an account deletes the games that it facilitates, for everyone, over the next few seconds.
 - Once a player has lost a seat, a repeat of any of their earlier idempotency keys gets 409, and not
   the first reply.
 
-**Titles**
+**Starting a game**
+- With no `FACILITATOR_KEY`, any member may, and a `key` is ignored, whatever JSON it is.
+- With one, it takes exactly that text in `key`, spaces and case included. Anything else gets 403
+  `not_approved`, and saves nothing. Nothing else needs the key, even after it changes.
+- The key is checked after the body's fields, and before the river as a whole and any idempotency
+  key. So a repeat of a request whose key has since been replaced gets 403.
+- A server whose key has fewer than 16 characters, or none, says so and stops before it opens its data.
+
+**Titles and names**
 - A title has 1 to 100 characters, and none that's refused inside a village's name: control
   characters, line breaks and marks that change the text's direction. Spaces at its ends are kept.
 - A game that was saved with such a character keeps its title, and plays on.
+- Two villages' names can't differ only in case, or in how an accent was typed. Names that only look
+  alike are allowed, since the facilitator chooses them all.
 
 **Sizes**
 - A game lasts up to 50 years, and has up to 12 reaches, at least two villages with different names,

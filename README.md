@@ -73,6 +73,9 @@ unit of water covers one field one centimeter deep. These are the defaults:
 - **A village** has a `name` and a `side`, `fields` (20), `wetland` (0), `homes` (30), `workdays` each
   year (30), a `bank_height` (150), `bank_wear` in years (1) and a `granary` (`riverside`, or `hill`).
 
+Each village needs a name of its own, but names that only look alike aren't refused. So a name can be
+invisible, or differ from another by one invisible character. The facilitator chooses them all.
+
 | `work` | Days | What it does |
 |-|-|-|
 | `raise_bank` | 10 + height / 10 | Adds 30 cm. The water that it keeps out goes across the river and downstream |
@@ -81,7 +84,8 @@ unit of water covers one field one centimeter deep. These are the defaults:
 | `set_aside_wetland` | 20 | Gives 3 fields to the river, which holds water there and soaks it up |
 
 A project is built only if all its days have been given when the flood comes. A village's score, its
-`sacks`, is its harvests less its losses. NOTES.md has the remaining numbers.
+`sacks`, is its harvests less its losses. A flood takes 1% of its harvest for each centimeter on the
+fields, up to all of it. NOTES.md has the remaining numbers.
 
 ## What's proved, and what isn't
 
