@@ -10,8 +10,15 @@ each new work, and reports who paid for whose safety.
     stet build
     tmp/main
 
-It listens on 127.0.0.1:8080 and saves in data/. `HOST`, `PORT` and `DATA` change those. With curl
-and Python, this plays one year:
+It listens on 127.0.0.1:8080 and saves in data/. `HOST`, `PORT` and `DATA` change those.
+
+**Set `FACILITATOR_KEY` on any server that strangers can reach,** or anyone may start games until
+there's no room for real workshops. `POST /games` then needs exactly that text as its `key`, and gets
+403 `not_approved` without it. The server won't start if it's set to fewer than 16 characters, even to
+none. Joining stays open, so strangers can still make accounts. Nothing else needs the key, and you
+can change it at any restart without disturbing the games that have started.
+
+With curl and Python, this plays one year on a server that has no key:
 
 ```sh
 url=http://127.0.0.1:8080
@@ -44,7 +51,7 @@ Everyone in a game can read it, but only the facilitator sees the seed.
 |-|-|-|
 | `POST /join`, `POST /login` | `name`, `password` | Returns a bearer `token` |
 | `POST /logout`, `DELETE /me` | | Ends a session, or an account. An old session sends its `password` to do that |
-| `POST /games` | `title`, `river`, optional `seed` | Starts a game |
+| `POST /games` | `title`, `river`, optional `seed` and `key` | Starts a game |
 | `GET /games`, `GET /games/:id` | | Your games, or one game's river, scores, free days and plan |
 | `DELETE /games/:id` | | Deletes a game (facilitator) |
 | `POST /games/:id/invitations` | `village` | Returns a `code` that seats one player (facilitator) |

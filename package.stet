@@ -6,5 +6,7 @@ limits src/main.stet
   may read $BACKUP_SENT
   // `including` lets an operator link a subfolder to another disk, which they name in MORE_DATA.
   may edit ($DATA or data) including $MORE_DATA
+  // Other modules can't look inside the facilitator's key.
+  only src/access may use settings.Secret.expose
   // A change that called this would be left out of the proofs of the rules in src/state.stet.
   nobody may use saved_state.Tx.skip_proof

@@ -2,12 +2,35 @@
 // caller themselves.
 import codec
 import error
+import settings { Secret }
 import sha256
 import server/http
 import server/private_rows { Private, Reader }
 import server/saved_state { Tx }
 import ./game { Game, PastYear }
 import ./state { Invitation, Seat, State }
+
+// Who may start a game: any member, or only one who sends the agency's key.
+pub type Door { key: Secret? }
+
+pub fn Door.from_settings() -> Door {
+  // `settings.secret` and `settings.has` take an empty key for none, which would open the door.
+  key = Env.get("FACILITATOR_KEY") else return Door { key: none }
+  if key.char_count() < 16 {
+    fail settings.invalid("FACILITATOR_KEY", "it needs at least 16 characters")
+  }
+
+  Door { key: Secret.of(key) }
+}
+
+pub fn Door.permit_starting(self, sent: Text?) {
+  key = @key else return
+  if sent is some(text) and sha256.constant_time_eq(text, key.expose()) { return }
+  fail error.forbidden(
+    "Starting a game here takes a key. Ask whoever runs the server.",
+    code: "not_approved",
+  )
+}
 
 type Role = facilitator | player(village: Text)
 

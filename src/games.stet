@@ -1,10 +1,11 @@
 // The routes for starting, finding and deleting games.
 import error
 import json { Json }
+import settings
 import server/http { Created, Reply, Request, Response, SignedIn }
 import server/private_rows { Private }
 import server/verbs { Verbs }
-import ./access
+import ./access { Door }
 import ./game { Game, Title }
 import ./river { Flaw, River }
 import ./state { State, database }
@@ -21,9 +22,19 @@ pub fn add_routes(edit router: http.Router<Text>) {
 // Title itself can't be this strict, or some saved games couldn't be read.
 type NewTitle = Title where game.is_printable(it), "can't have control characters"
 
-data NewGame is Json { title: NewTitle, river: River, seed: Seed? = none }
+// `key` can be any JSON, since a server that has no key ignores it.
+data NewGame is Json {
+  title: NewTitle,
+  river: River,
+  seed: Seed? = none,
+  key: json.RawJson? = none,
+}
+
+fn NewGame.key_text(self) -> Text? { json.try_decode<Text>((try @key).text()) }
 
 fn create(caller: SignedIn<Text>, request: Request, new: NewGame) -> Response {
+  // This comes before the write, so that it applies to a repeat, and holds up no other writer.
+  settings.Given<Door>.get().permit_starting(new.key_text())
   database.write(request, caller, (state, tx) => {
     if new.river.flaw() is some(flaw) { fail error.bad_request(explain(flaw), code: "{flaw}") }
     id = tx.new_id()
