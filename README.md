@@ -104,8 +104,8 @@ totals are those amounts. A bank spills only on a day when its recorded level is
 that takes a day's water past a reach records one level for both banks, and never a higher one than
 the water left in the river can hold. A bank stands at its full height unless it broke, only a
 neglected bank breaks, and a village whose bank never spilled stays dry. That the level isn't too
-low, how much spills or soaks in, when a neglected bank gives way and what the water destroys are
-only tested.
+low, how much spills or soaks in, when a neglected bank gives way and just how much the water destroys
+are only tested.
 
 **Blame.** Every built project is rerun under the same flood, on a river that lacks that one work and
 differs in nothing else. A village's `raised_by` has just the projects without which it loses less,
@@ -114,6 +114,10 @@ project's `harmed` and `spared` have those same losses, and leave no village out
 for a village that stayed dry. These proofs count losses with the program's own function, and stop at
 the record that's written as JSON. That count, the JSON, the sentences, the order of the lists and
 `harvest_given_up` are only tested.
+
+**Crops.** A flood never takes more of a village's crop than the `harvest` in that year's report, and
+a meter of water takes all of it. Reruns use the same count. The size of a harvest, and the share that
+shallower water takes, are only tested. A report that an older build saved may show a larger loss.
 
 **Work.** No village gives more days than it has, and nothing is built until all its days are given.
 Every project that has them is built, and the rest lapse. How many days a work takes, and when it
@@ -131,6 +135,13 @@ it to the facilitator, and that only the flood's route and the store's rules wor
 the module hands it out in no other way, and that the whole server, with its reports, gives away no
 more than the floods that have come, are only tested. Those floods are enough to find a small seed
 such as 7, so leave `seed` out if players mustn't.
+
+**The key.** Only `POST /games` makes a new game, and only after the `key` that was sent has passed the
+check. That passes just when the server has no key, or the two are the same text, and the server's key
+is read from `FACILITATOR_KEY` as it's written. Reading `key` from the body, handing the server's key
+to the route, refusing a short one, and keeping it out of replies, the log and the saved data are only
+tested. A request with an idempotency key leaves a hash of its whole body in the store for about a
+day, so choose a key that someone with a copy of the data couldn't guess.
 
 **Stored data.** These are proved for every route, and also checked on every change:
 - Only those in a game change it. A player changes only their own village's projects and the days

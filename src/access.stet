@@ -14,6 +14,12 @@ import ./state { Invitation, Seat, State }
 pub type Door { key: Secret? }
 
 pub fn Door.from_settings() -> Door {
+  claim if succeeds {
+    any Env.get(name) returned set {
+      name == "FACILITATOR_KEY" and result.key.map(key => key.expose()) == set
+    }
+  }
+
   // `settings.secret` and `settings.has` take an empty key for none, which would open the door.
   key = Env.get("FACILITATOR_KEY") else return Door { key: none }
   if key.char_count() < 16 {
@@ -24,6 +30,8 @@ pub fn Door.from_settings() -> Door {
 }
 
 pub fn Door.permit_starting(self, sent: Text?) {
+  claim succeeds == (@key is not some(key) or sent is some(text) and text == key.expose())
+
   key = @key else return
   if sent is some(text) and sha256.constant_time_eq(text, key.expose()) { return }
   fail error.forbidden(

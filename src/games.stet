@@ -33,6 +33,10 @@ data NewGame is Json {
 fn NewGame.key_text(self) -> Text? { json.try_decode<Text>((try @key).text()) }
 
 fn create(caller: SignedIn<Text>, request: Request, new: NewGame) -> Response {
+  claim before Game.new(_, _, _) {
+    any Door.permit_starting(_, sent) returned _ { sent == new.key_text() }
+  }
+
   // This comes before the write, so that it applies to a repeat, and holds up no other writer.
   settings.Given<Door>.get().permit_starting(new.key_text())
   database.write(request, caller, (state, tx) => {

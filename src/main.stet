@@ -42,6 +42,9 @@ claim before access.Viewer.record(_, _, _, past) inside years.flood {
   any game.Game.end_year(_) returned ended { identical(ended, past) }
 }
 
+// A game is made only by the route that asks for the key.
+claim never uses game.Game.new except [games.create]
+
 fn add_routes(edit router: http.Router<Text>) {
   accounts.add_routes(edit router)
   games.add_routes(edit router)

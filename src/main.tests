@@ -767,7 +767,8 @@ test "an old session needs the password to delete the account" with scenarios {
 fn set_up_customer(name: Str) -> Customer {
   (owner, spare) = (sign_up(name), log_in(name))
   (player, leaver) = (sign_up("{name}-player"), sign_up("{name}-leaver"))
-  named_game = new_game.replace("Workshop", "{name}'s workshop").replace("Millbrook", "{name} mill")
+  named_game =
+    with_key(key).replace("Workshop", "{name}'s workshop").replace("Millbrook", "{name} mill")
   id = owner.post("/games", named_game).text_at("id")
   (game, projects) = ("/games/{id}", "/games/{id}/years/2/projects")
   _ = owner.post("{game}/years/1/flood", "")
