@@ -72,12 +72,13 @@ down for the village as a whole.
   the first reply.
 
 **Starting a game**
-- With no `FACILITATOR_KEY`, any member may, and a `key` is ignored, whatever JSON it is.
+- With no `FACILITATOR_KEY`, any member may, and a `key` is ignored, even one that isn't text.
 - With one, it takes exactly that text in `key`, spaces and case included. Anything else gets 403
   `not_approved`, and saves nothing. Nothing else needs the key, even after it changes.
 - The key is checked after the body's fields, and before the river as a whole and any idempotency
   key. So a repeat of a request whose key has since been replaced gets 403.
-- A server whose key has fewer than 16 characters, or none, says so and stops before it opens its data.
+- If the key is set to fewer than 16 characters, or is empty, the server says so and stops before it
+  opens its data.
 
 **Titles and names**
 - A title has 1 to 100 characters, and none that's refused inside a village's name: control

@@ -136,12 +136,13 @@ the module hands it out in no other way, and that the whole server, with its rep
 more than the floods that have come, are only tested. Those floods are enough to find a small seed
 such as 7, so leave `seed` out if players mustn't.
 
-**The key.** Only `POST /games` makes a new game, and only after the `key` that was sent has passed the
-check. That passes just when the server has no key, or the two are the same text, and the server's key
-is read from `FACILITATOR_KEY` as it's written. Reading `key` from the body, handing the server's key
-to the route, refusing a short one, and keeping it out of replies, the log and the saved data are only
-tested. A request with an idempotency key leaves a hash of its whole body in the store for about a
-day, so choose a key that someone with a copy of the data couldn't guess.
+**The key.** Only `POST /games` builds a game from a title and a river, and only after the `key` that
+was sent has passed the check. That passes just when the server has no key, or the two are the same
+text, and the server's key is read from `FACILITATOR_KEY` as it's written. The proof wouldn't cover a
+route that copied a saved game, and there is none. Reading `key` from the body, handing the server's
+key to the route, refusing a short one, and keeping it out of replies, the log and the saved data are
+only tested. A request with an idempotency key leaves a hash of its whole body in the store, so choose
+a key that someone with a copy of the data couldn't guess.
 
 **Stored data.** These are proved for every route, and also checked on every change:
 - Only those in a game change it. A player changes only their own village's projects and the days
