@@ -3,8 +3,8 @@
 ## Rules that must always hold
 1. Every unit of water that enters the valley is stored, soaked up or passed downstream.
 2. A bank spills only when the water stands above it, and only a neglected bank breaks.
-3. A project is blamed for our losses only if the same flood, rerun without it, does us less damage.
-   We hear of every project that raised or lowered them, and by how much.
+3. A report blames a project for our losses only if the same flood, rerun without it, does us less
+   damage. We hear of every project that raised or lowered them, and by how much.
 4. We never give more days of work than we have, and nothing is built until its days are all given.
 5. Only our own players and the facilitator decide for our village, and outsiders can't see our game.
 6. A year's flood comes once, and its report never changes afterward. Our river and sacks change only
@@ -15,6 +15,10 @@
 9. Every game and report that an older build saved still opens, and reads the same.
 10. While `FACILITATOR_KEY` is set, nobody starts a game without it. The key appears in no reply, log
     or saved data.
+11. A reckoning blames a village's lasting works for our losses in a year only if its replay does us
+    less damage that year. We hear of every village whose works raised or lowered them, and by how
+    much.
+12. Asking for a reckoning changes nothing, and nothing done later changes a year's reckoning.
 
 ## Other rules
 **Floods**
@@ -48,12 +52,31 @@ down for the village as a whole.
   That counts in what the wetland or the granary move saved or cost.
 - A village's sacks can go below zero, and it plays on.
 
-**Blame**
-- A work is new only in the year that it's built. After that it's part of the landscape, and is
-  neither blamed nor thanked.
+**Blame in a report**
+- A work is new only in the year that it's built. After that it's part of the landscape, and no
+  report blames or thanks it.
 - Each new work is rerun alone. So two that do harm only together are both blamed in full, and of two
   that would each have done it alone, neither is. A report also gives each village's losses with no
   new works at all, so that the gap can be seen.
+
+**Reckonings** cover years 1 to the one that's asked for. One is refused just when that year's report
+would be, and in the same way.
+- A village's lasting works are its raises, wetlands and granary moves that were built. Its replay is
+  the game played again from year 1, under the same floods, with none of them.
+- A replay builds everything else that was really built, in the same year, whoever gave the days, and
+  nothing that lapsed. That includes the village's own repairs. A raise that would pass 20 m stops at
+  20 m. Banks wear, break and stay low as the replay's own water decides.
+- `raised_by` adds up just the years in which we lose less in a village's replay than we really did,
+  and `lowered_by` just those in which we lose more. So a village can be in both, and in its own.
+- `helped_by` has the days that other villages gave to our built projects, repairs included. Days that
+  were taken back, or given to a project that lapsed or was canceled, don't count.
+- Those lists are largest first, with ties in the reports' order, and have no entry of 0.
+- `harvest_given_up` is our harvests in our own replay, less our real ones. It can be negative, and
+  stays apart from flood losses.
+- `who_paid` has a text for each village with lasting works by that year, even if they changed nothing.
+- Real years and replays are both counted by today's crop rule, even where a saved report used the
+  earlier one.
+- The largest game's reckoning comes within two seconds, and doesn't hold up anyone's moves.
 
 **Projects**
 - A village can plan each kind of work once a year. It can't repair a bank with no wear, raise one
@@ -74,7 +97,8 @@ down for the village as a whole.
 **Starting a game**
 - With no `FACILITATOR_KEY`, any member may, and a `key` is ignored, even one that isn't text.
 - With one, it takes exactly that text in `key`, spaces and case included. Anything else gets 403
-  `not_approved`, and saves nothing. Nothing else needs the key, even after it changes.
+  `not_approved`, and saves nothing. Nothing else needs the key, even after it changes. Wrong guesses
+  aren't limited.
 - The key is checked after the body's fields, and before the river as a whole and any idempotency
   key. So a repeat of a request whose key has since been replaced gets 403.
 - If the key is set to fewer than 16 characters, or is empty, the server says so and stops before it
