@@ -50,6 +50,19 @@ fn Work.apply(self, edit village: Village) {
   }
 }
 
+// Takes a lasting work away from the village that has just built it. A repair stays.
+pub fn Work.undo(self, edit village: Village) {
+  match self {
+    :raise_bank => village.bank_height -= bank_step
+    :repair_bank => {}
+    :move_granary => @apply(edit village)
+    :set_aside_wetland => {
+      village.fields += wetland_step
+      village.wetland -= wetland_step
+    }
+  }
+}
+
 // Whether `after` is `before` with this work done, as README.md describes it, and nothing else.
 pub spec fn Work.turns(self, before: Village, after: Village) -> Bool {
   match self {
