@@ -50,6 +50,17 @@ pub River is Json
 
 pub fn River.villages(self) -> List<Village> { @reaches.flat_map(reach => reach.villages) }
 
+// Returns this river with these villages in the places of its own, from upstream to downstream.
+pub fn River.with_villages(self, villages: [Village]) -> River {
+  var reaches = List<Reach>(), placed = 0
+  for reach in @reaches {
+    reaches.push(Reach { ..reach, villages: villages[placed..placed + reach.villages.size] })
+    placed += reach.villages.size
+  }
+
+  River { reaches }
+}
+
 // Whether two rivers have the same reaches, each with as many villages.
 pub spec fn River.has_course_of(self, other: River) -> Bool {
   @reaches.size == other.reaches.size and every at, reach in @reaches {

@@ -1,6 +1,6 @@
-// A river that several modules' tests share.
+// Rivers that several modules' tests share.
 import json
-import ./river { River }
+import ./river { Reach, River, Village }
 
 // Upton and Ferry face each other, and Lowfield and Millbrook are downstream of them.
 pub const river_json = `
@@ -14,4 +14,11 @@ pub const river_json = `
 
 pub fn four_villages() -> River {
   json.decode<River>(river_json) catch _ { panic("the sample is valid") }
+}
+
+pub const upton = Village { name: "Upton", side: :left }
+pub const ferry = Village { name: "Ferry", side: :right }
+
+pub fn one_reach(inflow: river.Inflow, left: Village = upton, right: Village = ferry) -> River {
+  River { reaches: [Reach { inflow, villages: [left, right] }] }
 }

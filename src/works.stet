@@ -50,6 +50,20 @@ fn Work.apply(self, edit village: Village) {
   }
 }
 
+// A repair is upkeep. The other works last, and a reckoning counts them in every later year.
+pub fn Work.is_lasting(self) -> Bool { self is not :repair_bank }
+
+// Does a work that was really built, in a replay. The bank may be taller there, if it didn't break,
+// and in year 1 it has had its repair already.
+pub fn Work.redo(self, edit village: Village) {
+  match @obstacle(village) {
+    none => @apply(edit village)
+    some(:bank_at_its_highest) => village.bank_height = max_bank_height
+    some(:bank_is_sound) => {}
+    some(:too_few_fields) => panic("a replay has as many fields as the real game")
+  }
+}
+
 // Takes a lasting work away from the village that has just built it. A repair stays.
 pub fn Work.undo(self, edit village: Village) {
   match self {
