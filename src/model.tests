@@ -150,7 +150,7 @@ fn Valley.after(self, jobs: [Job]) -> Valley {
   for edit reach in valley.reaches {
     for edit place in reach.villages {
       done = jobs.filter(job => job.village == place.name).map(job => job.work)
-      if done.has(:raise_bank) { place.bank_height += 30 }
+      if done.has(:raise_bank) { place.bank_height = min(place.bank_height + 30, 2_000) }
       if done.has(:repair_bank) { place.bank_wear = 0 }
       if done.has(:move_granary) {
         place.granary = if place.granary == "hill" { "riverside" } else { "hill" }
@@ -200,12 +200,16 @@ pub data Year is Json {
   lapsed: List<Job>,
 }
 
+// A year that has been played, from the valley as it stood before its works.
+pub data Season { valley: Valley, done: List<Job>, strength_by_day: List<Int> }
+
 pub data Model {
   valley: Valley,
   year: Int = 1,
   jobs: List<Job> = [],
   proposals: Int = 0,  // this year's, including those that were canceled
   sacks: Map<Text, Int> = Map(),
+  seasons: List<Season> = [],
 }
 
 pub fn Model.end_year(edit self, strength_by_day: [Int]) -> Year {
@@ -250,6 +254,7 @@ pub fn Model.end_year(edit self, strength_by_day: [Int]) -> Year {
 
   lapsed = @jobs.filter(job => job.days_short != 0)
   report = Year { year: @year, strength_by_day, water, villages, built, lapsed }
+  @seasons.push(Season { valley: @valley, done, strength_by_day })
   @start_next_year(lands)
   report
 }
@@ -319,4 +324,67 @@ pub fn Model.cancel(edit self, number: Int) -> Bool {
   at = @jobs.find_where(job => job.number == number) else return false
   _ = @jobs.remove(at)
   true
+}
+
+pub data Part is Json { village: Text, sacks: Int, this_year: Int }
+pub data Labor is Json { village: Text, days: Int }
+
+// All of a village's reckoning but its story.
+pub data Tally {
+  name: Text,
+  raised_by: List<Part> = [],
+  lowered_by: List<Part> = [],
+  helped_by: List<Labor> = [],
+  harvest_given_up: Int = 0,
+}
+
+pub data Tallies is Json { year: Int, villages: List<Tally> }
+
+// Returns each year's lands in a new game, which has none of this village's works but its repairs.
+fn played_again(seasons: [Season], left_out: Str?) -> List<List<Land>> {
+  var again = Model { valley: seasons[0].valley }, years = List<List<Land>>()
+  for season in seasons {
+    kept = season.done.filter(job => left_out != job.village or job.work is :repair_bank)
+    (_, lands) = send_flood(again.valley.after(kept), season.strength_by_day)
+    again.start_next_year(lands)
+    years.push(lands)
+  }
+
+  years
+}
+
+// The program works back to the first valley, and replays only those who built something. This
+// remembers that valley, and replays everyone.
+pub fn Model.reckon(self, year: Int) -> Tallies {
+  seasons = @seasons[..year]
+  (real, done) = (played_again(seasons, none), seasons.flat_map(season => season.done))
+  var villages = @valley.places().map(place => Tally { name: place.name })
+  for other in @valley.places() {
+    replayed = played_again(seasons, other.name)
+    for at, edit tally in villages {
+      changes = List.filled_by(year, past => real[past][at].lost() - replayed[past][at].lost())
+      add_part(edit tally.raised_by, other.name, changes)
+      add_part(edit tally.lowered_by, other.name, changes.map(change => -change))
+      if other.name == tally.name {
+        for past in 0..year {
+          tally.harvest_given_up += replayed[past][at].place.harvest() - real[past][at].place.harvest()
+        }
+
+        continue
+      }
+
+      days = done.filter(job => job.village == tally.name).sum(job => job.days_given.get(other.name) else 0)
+      ahead = tally.helped_by.count(labor => labor.days >= days)
+      if days > 0 { tally.helped_by.insert(ahead, Labor { village: other.name, days }) }
+    }
+  }
+
+  Tallies { year, villages }
+}
+
+fn add_part(edit parts: List<Part>, village: Str, changes: [Int]) {
+  sacks = changes.filter(change => change > 0).sum()
+  if sacks == 0 { return }
+  this_year = max(changes[changes.size - 1], 0)
+  parts.insert(parts.count(other => other.sacks >= sacks), Part { village, sacks, this_year })
 }

@@ -1,0 +1,115 @@
+// Plays drawn games in the program and in the model, and compares every number in each reckoning.
+import random { Rng }
+import ./drawn { draw_move, draw_river }
+import ./game { Game }
+import ./model { Model, Tally }
+import ./river { Village }
+import ./samples { ferry, four_villages, one_reach, upton }
+import ./weather { Seed }
+import ./works
+
+fn tally_of(balance: Balance) -> Tally {
+  Tally {
+    name: balance.name,
+    raised_by: json.decode<List<model.Part>>(json.encode(balance.raised_by)),
+    lowered_by: json.decode<List<model.Part>>(json.encode(balance.lowered_by)),
+    helped_by: json.decode<List<model.Labor>>(json.encode(balance.helped_by)),
+    harvest_given_up: balance.harvest_given_up,
+  }
+}
+
+// Ends a year in both, and returns its reckoning, on which they have to agree.
+fn reckon_year(edit game: Game, edit plain: Model, edit past: History) -> List<Tally> {
+  report = game.end_year().report
+  _ = plain.end_year(report.flood.strength_by_day.map(strength => Int(strength)))
+  if past.years.is_empty() { past.river = history.first_river(game.river, report) }
+  past.years.push(history.year_of(report))
+
+  tallies = make(past).map(balance => tally_of(balance))
+  expect tallies == plain.reckon(past.years.size).villages
+  tallies
+}
+
+// Drawn moves alone seldom finish a project with help from more than one neighbor.
+fn pitch_in(edit rng: Rng, edit game: Game, edit plain: Model) {
+  for job in copy plain.jobs {
+    for place in plain.valley.places() {
+      days = min(rng.below(12), game.plan.project(job.number).days_short())
+      expect (game.offer(job.number, place.name, days) succeeds)
+        == plain.offer(job.number, place.name, days)
+    }
+  }
+}
+
+fn play_both(seed: Seed) -> List<Tally> {
+  var rng = random.new(seed), tallies = List<Tally>()
+  river = draw_river(edit rng)
+  var game = Game("Drawn", seed, river), plain = Model { valley: model.valley_of(river) }
+  var past = History { river, years: [] }
+  for _ in 1..=6 {
+    for _ in 0..rng.below(24) { draw_move(edit rng, edit game, edit plain) }
+    if rng.below(2) == 0 { pitch_in(edit rng, edit game, edit plain) }
+    tallies.append(reckon_year(edit game, edit plain, edit past))
+  }
+
+  tallies
+}
+
+test "six years' reckonings on a drawn river agree with the plain model" (seed: Seed) {
+  set_time_limit(120s)
+  _ = play_both(seed)
+}
+
+test "the drawn games have every kind of reckoning that the model is there to check" {
+  set_time_limit(120s)
+  var tallies = List<Tally>()
+  for seed in 0..20 { tallies.append(play_both(seed)) }
+  expect tallies.any(tally => tally.raised_by.any(each => each.village == tally.name))
+  expect tallies.any(tally => tally.raised_by.any(each => each.this_year == 0))
+  expect tallies.any(tally => {
+    tally.raised_by.any(bad => tally.lowered_by.any(good => good.village == bad.village))
+  })
+
+  expect tallies.any(tally => tally.raised_by.size > 1)
+  expect tallies.any(tally => tally.lowered_by.size > 1)
+  expect tallies.any(tally => tally.helped_by.size > 1)
+  expect tallies.any(tally => tally.harvest_given_up < 0)
+}
+
+// Upton's raise breaks Ferry's bank, which still stands at 19.9 m in Upton's replay.
+test "a game can be reckoned when only the real bank had room for a raise" {
+  river = one_reach(
+    29_000,
+    Village { ..upton, fields: 1_000, workdays: 1_000, bank_height: 1_770, bank_wear: 0 },
+    Village { ..ferry, workdays: 1_000, bank_height: 1_990, bank_wear: 3 },
+  )
+
+  var game = Game("Tall", 7, river), plain = Model { valley: model.valley_of(river) }
+  var past = History { river, years: [] }
+  _ = (game.propose("Upton", :raise_bank, none), plain.propose("Upton", :raise_bank, none))
+  expect reckon_year(edit game, edit plain, edit past)[1].raised_by.size == 1
+  expect game.river.villages()[1].bank_height == 995
+
+  for work in [works.Work.raise_bank, works.Work.repair_bank] {
+    _ = (game.propose("Ferry", work, none), plain.propose("Ferry", work, none))
+  }
+
+  expect reckon_year(edit game, edit plain, edit past)[1].raised_by[0].this_year > 0
+}
+
+// Drawn games hardly ever have ties. Here Ferry goes first, and does just what Upton does.
+test "ties are in the reports' order" {
+  work = each(works.Work.raise_bank, works.Work.set_aside_wetland)
+  var game = Game("Twins", 7, four_villages())
+  helped = game.propose("Lowfield", :repair_bank, 0)
+  for (village, days) in [("Millbrook", 4), ("Ferry", 3), ("Upton", 3)] {
+    game.offer(helped, village, days)
+  }
+
+  _ = (game.propose("Ferry", work, none), game.propose("Upton", work, none))
+  year = history.year_of(game.end_year().report)
+  lowfield = make(History { river: four_villages(), years: [year] })[2]
+  [first, second] = (lowfield.raised_by + lowfield.lowered_by) else panic("both changed its losses")
+  expect first.village == "Upton" and second.village == "Ferry" and first.sacks == second.sacks
+  expect lowfield.helped_by.map(each => each.village) == ["Millbrook", "Upton", "Ferry"]
+}
