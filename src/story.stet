@@ -1,5 +1,6 @@
-// Tells a report in plain sentences, for a facilitator to read aloud.
+// Tells a report or a reckoning in plain sentences, for a facilitator to read aloud.
 import ./plan { Project }
+import ./reckoning { Balance, Help, Share }
 import ./report { Effect, Finding, Report }
 import ./shore { Shore }
 import ./works { Work }
@@ -15,14 +16,20 @@ fn title(project: Project) -> Text { "{project.village}'s {noun(project.work)}" 
 
 fn sacks(count: Int) -> Text { count.with_noun("sack", "sacks") }
 
+fn days(count: Int) -> Text { count.with_noun("day", "days") }
+
 fn listed(items: [Text]) -> Text {
   if items.size <= 1 { return items.join("") }
   "{items[..items.size - 1].join(", ")} and {items[items.size - 1]}"
 }
 
+fn largest_first(amounts: [(Text, Int)]) -> Text {
+  sorted = amounts.sorted_by(((_, count)) => -count)
+  listed(sorted.map(((village, count)) => "{village} {sacks(count)}"))
+}
+
 fn by_village(effects: [Effect]) -> Text {
-  largest_first = effects.sorted_by(effect => -effect.sacks())
-  listed(largest_first.map(effect => "{effect.village} {sacks(effect.sacks())}"))
+  largest_first(effects.map(effect => (effect.village, effect.sacks())))
 }
 
 // Says whom a project made safer, and who paid for that in losses, work and harvest.
@@ -39,10 +46,8 @@ pub fn who_paid(finding: Finding) -> Text {
   }
 
   var shifts = List<Text>()
-  for village, days in project.days_given {
-    if days > 0 {
-      shifts.push("{days.with_noun("day", "days")} from {village}")
-    }
+  for village, given in project.days_given {
+    if given > 0 { shifts.push("{days(given)} from {village}") }
   }
 
   story += " The work took {listed(shifts)}."
@@ -78,4 +83,66 @@ pub fn for_village(year: Report, shore: Shore) -> Text {
   }
 
   story
+}
+
+// Says whom a village's lasting works have saved and cost how many sacks.
+pub fn who_has_paid(balances: [Balance], builder: Str) -> Text {
+  saved = balances.filter_map(each => share_of(builder, each.name, each.lowered_by))
+  cost = balances.filter_map(each => share_of(builder, each.name, each.raised_by))
+  if saved.is_empty() and cost.is_empty() {
+    return "{builder}'s works have changed nobody's losses."
+  }
+
+  whom = if saved.is_empty() { "nobody anything" } else { largest_first(saved) }
+  var story = "{builder}'s works have saved {whom} so far."
+  if not cost.is_empty() {
+    story += " In flood losses, they have cost {largest_first(cost)}."
+  }
+
+  story
+}
+
+fn share_of(builder: Str, village: Str, shares: [Share]) -> (Text, Int)? {
+  (village, (try shares.first_where(share => share.village == builder)).sacks)
+}
+
+// Tells one village what everyone's lasting works have done to it, and who has helped whom.
+pub fn over_the_years(balances: [Balance], own: Balance) -> Text {
+  name = own.name
+  var sentences = own.raised_by.map(share => change_in_losses(name, "raised", share))
+    + own.lowered_by.map(share => change_in_losses(name, "lowered", share))
+
+  if not own.helped_by.is_empty() {
+    received = own.helped_by.map(help => "{days(help.days)} from {help.village}")
+    sentences.push("{name} has had help with its work: {listed(received)}.")
+  }
+
+  given = help_given(balances, name).map(help => "{days(help.days)} to {help.village}")
+  if not given.is_empty() { sentences.push("{name} has given {listed(given)}.") }
+  if own.harvest_given_up > 0 {
+    sentences.push("{name} has given up {sacks(own.harvest_given_up)} of harvest for its works.")
+  } else if own.harvest_given_up < 0 {
+    sentences.push("{name} has gained {sacks(-own.harvest_given_up)} of harvest by its works.")
+  }
+
+  if sentences.is_empty() { return "There's nothing to tell about {name} so far." }
+  sentences.join(" ")
+}
+
+fn change_in_losses(name: Str, verb: Str, share: Share) -> Text {
+  if share.village == name {
+    return "{name}'s own works have {verb} its losses by {sacks(share.sacks)}."
+  }
+
+  "{share.village}'s works have {verb} {name}'s losses by {sacks(share.sacks)}."
+}
+
+// Each entry names the village that was helped.
+fn help_given(balances: [Balance], helper: Str) -> List<Help> {
+  given = balances.filter_map(helped => {
+    help = try helped.helped_by.first_where(each => each.village == helper)
+    Help { village: helped.name, days: help.days }
+  })
+
+  given.sorted_by(help => -help.days)
 }

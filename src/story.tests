@@ -46,3 +46,65 @@ test "a village hears that its bank broke" {
   expect for_village(year, year.run.shore_of("Upton"))
     .contains("Its neglected bank broke on day 2.")
 }
+
+fn untouched(name: Str) -> Balance {
+  Balance {
+    name,
+    has_lasting_works: true,
+    raised_by: [],
+    lowered_by: [],
+    helped_by: [],
+    harvest_given_up: 0,
+  }
+}
+
+fn share(village: Str, count: Int) -> Share { Share { village, sacks: count, this_year: 0 } }
+
+fn some_years_on() -> List<Balance> {
+  [
+    Balance {
+      ..untouched("Upton"),
+      raised_by: [share("Upton", 1)],
+      lowered_by: [share("Upton", 1_403)],
+      helped_by: [Help { village: "Lowfield", days: 7 }, Help { village: "Ferry", days: 1 }],
+      harvest_given_up: 60,
+    },
+    Balance {
+      ..untouched("Ferry"),
+      raised_by: [share("Upton", 1_132), share("Lowfield", 2)],
+      lowered_by: [share("Upton", 8)],
+    },
+    Balance {
+      ..untouched("Lowfield"),
+      helped_by: [Help { village: "Ferry", days: 18 }],
+      harvest_given_up: -10,
+    },
+    untouched("Millbrook"),
+  ]
+}
+
+test "a reckoning says whom each village's works have saved and cost" {
+  expect who_has_paid(some_years_on(), "Upton")
+    == "Upton's works have saved Upton 1,403 sacks and Ferry 8 sacks so far. In flood losses, they "
+      + "have cost Ferry 1,132 sacks and Upton 1 sack."
+  expect who_has_paid(some_years_on(), "Lowfield")
+    == "Lowfield's works have saved nobody anything so far. In flood losses, they have cost Ferry 2 "
+      + "sacks."
+  expect who_has_paid(some_years_on(), "Ferry") == "Ferry's works have changed nobody's losses."
+}
+
+test "a reckoning tells a village its losses, the help that it had and gave, and its harvest" {
+  balances = some_years_on()
+  expect over_the_years(balances, balances[0])
+    == "Upton's own works have raised its losses by 1 sack. Upton's own works have lowered its "
+      + "losses by 1,403 sacks. Upton has had help with its work: 7 days from Lowfield and 1 day from "
+      + "Ferry. Upton has given up 60 sacks of harvest for its works."
+  expect over_the_years(balances, balances[1])
+    == "Upton's works have raised Ferry's losses by 1,132 sacks. Lowfield's works have raised Ferry's "
+      + "losses by 2 sacks. Upton's works have lowered Ferry's losses by 8 sacks. Ferry has given 18 "
+      + "days to Lowfield and 1 day to Upton."
+  expect over_the_years(balances, balances[2])
+    == "Lowfield has had help with its work: 18 days from Ferry. Lowfield has given 7 days to Upton. "
+      + "Lowfield has gained 10 sacks of harvest by its works."
+  expect over_the_years(balances, balances[3]) == "There's nothing to tell about Millbrook so far."
+}
