@@ -367,15 +367,20 @@ pub fn Model.reckon(self, year: Int) -> Tallies {
       add_part(edit tally.lowered_by, other.name, changes.map(change => -change))
       if other.name == tally.name {
         for past in 0..year {
-          tally.harvest_given_up += replayed[past][at].place.harvest() - real[past][at].place.harvest()
+          tally.harvest_given_up += replayed[past][at].place.harvest()
+            - real[past][at].place.harvest()
         }
 
         continue
       }
 
-      days = done.filter(job => job.village == tally.name).sum(job => job.days_given.get(other.name) else 0)
+      days = done
+        .filter(job => job.village == tally.name)
+        .sum(job => job.days_given.get(other.name) else 0)
       ahead = tally.helped_by.count(labor => labor.days >= days)
-      if days > 0 { tally.helped_by.insert(ahead, Labor { village: other.name, days }) }
+      if days > 0 {
+        tally.helped_by.insert(ahead, Labor { village: other.name, days })
+      }
     }
   }
 

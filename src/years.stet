@@ -1,13 +1,16 @@
-// The routes for sending a year's flood, and for reading its report.
+// The routes for sending a year's flood, and for reading its report and its reckoning.
 import server/http { Created, Reply, Request, Response, SignedIn }
 import server/verbs { Verbs }
-import ./access
+import ./access { Viewer }
+import ./history { History }
+import ./reckoning_view { ReckoningView }
 import ./report_view { ReportView }
-import ./state { database }
+import ./state { State, database }
 
 pub fn add_routes(edit router: http.Router<Text>) {
   router.write("POST /games/:id/years/:year/flood", flood)
   router.read("GET /games/:id/years/:year/report", show_report)
+  router.read("GET /games/:id/years/:year/reckoning", show_reckoning)
 }
 
 // The path names the year, so a request that's sent twice can't bring next year's flood too.
@@ -28,4 +31,25 @@ fn show_report(caller: SignedIn<Text>, request: Request, id: Str, year: Int) -> 
   database.read(request, state => {
     report_view.of(year, access.viewer_for(state, caller, id).past_year(state, year))
   })
+}
+
+fn show_reckoning(caller: SignedIn<Text>, request: Request, id: Str, year: Int) -> ReckoningView {
+  past = database.read(
+    request,
+    state => history_until(state, access.viewer_for(state, caller, id), year),
+  )
+  request.compute(() => reckoning_view.of(past))
+}
+
+// The last year is read first, so that this fails just as reading its report would.
+fn history_until(state: State, viewer: Viewer, year: Int) -> History {
+  last = history.year_of(viewer.past_year(state, year).report)
+  var years = List<history.Year>()
+  for earlier in 1..year {
+    years.push(history.year_of(viewer.past_year(state, earlier).report))
+  }
+
+  years.push(last)
+  river = history.first_river(viewer.game(state).river, viewer.past_year(state, 1).report)
+  History { river, years }
 }

@@ -1,0 +1,33 @@
+// What a reckoning looks like in a response.
+import json { Json }
+import ./history { History }
+import ./reckoning { Help, Share }
+import ./story
+
+pub data ReckoningView is Json { year: Int, who_paid: List<Text>, villages: List<BalanceView> }
+
+pub data BalanceView {
+  name: Text,
+  story: Text,
+  raised_by: List<Share>,
+  lowered_by: List<Share>,
+  helped_by: List<Help>,
+  harvest_given_up: Int,
+}
+
+pub fn of(past: History) -> ReckoningView {
+  balances = reckoning.make(past)
+  builders = balances.filter(balance => balance.has_lasting_works)
+  ReckoningView {
+    year: past.years.size,
+    who_paid: builders.map(builder => story.who_has_paid(balances, builder.name)),
+    villages: balances.map(balance => BalanceView {
+      name: balance.name,
+      story: story.over_the_years(balances, balance),
+      raised_by: balance.raised_by,
+      lowered_by: balance.lowered_by,
+      helped_by: balance.helped_by,
+      harvest_given_up: balance.harvest_given_up,
+    }),
+  }
+}
