@@ -15,6 +15,7 @@ data Code is Json { code: Text }
 data Project is Json { number: Int }
 data Water is Json { entered: Int, stored: Int, soaked_up: Int, passed_downstream: Int }
 data Report is Json { who_paid: List<Text>, water: Water }
+data Reckoning is Json { year: Int, who_paid: List<Text> }
 
 const password = "a long password"
 const works = ["raise_bank", "repair_bank", "move_granary", "set_aside_wetland"]
@@ -41,12 +42,15 @@ fn largest_game() -> Text {
   "\{\"title\":\"Largest\",\"seed\":1,\"river\":\{\"reaches\":[{reaches.join(",")}]}}"
 }
 
+fn proposal(village: Int, work: Str) -> Text {
+  json.object().put("village", village_name(village)).put("work", work).finish()
+}
+
 // Every village builds every work, so the flood is rerun 96 times.
 fn play_year(api: web.Client, id: Str, year: Int) -> Report {
   for number in 0..24 {
     for work in works {
-      proposal = json.object().put("village", village_name(number)).put("work", work).finish()
-      _ = api.post_json<Project>("/games/{id}/years/{year}/projects", proposal)
+      _ = api.post_json<Project>("/games/{id}/years/{year}/projects", proposal(number, work))
     }
   }
 
@@ -55,6 +59,36 @@ fn play_year(api: web.Client, id: Str, year: Int) -> Report {
   if entered != stored + soaked_up + passed_downstream { panic("water went missing") }
   if report.who_paid.size != 96 { panic("a project wasn't built") }
   report
+}
+
+fn reckon(api: web.Client, id: Str) -> Reckoning {
+  api.get_json<Reckoning>("/games/{id}/years/50/reckoning")
+}
+
+// Times the last year's reckoning. Then many people ask for it at once, while another game goes on.
+fn check_reckoning(api: web.Client, id: Str, neighbor: web.Client) {
+  asked = Clock.monotonic()
+  first = reckon(api, id)
+  if Clock.monotonic() - asked > 2s { panic("the reckoning was late") }
+  if first.year != 50 or first.who_paid.size != 24 { panic("the reckoning isn't whole") }
+
+  other = neighbor.post_json<Started>("/games", largest_game()).id
+  (reckonings, _) = tasks.all(
+    () => tasks.map_index(24, _ => reckon(api, id)),
+    () => {
+      for number in 0..24 {
+        sent = Clock.monotonic()
+        _ = neighbor.post_json<Project>(
+          "/games/{other}/years/1/projects",
+          proposal(number, "raise_bank"),
+        )
+        if Clock.monotonic() - sent > 2s { panic("a move was held up") }
+      }
+    },
+  )
+
+  if reckonings.any(each => each != first) { panic("a reckoning changed") }
+  _ = neighbor.request("/games/{other}", web.Request { method: "DELETE" })
 }
 
 // Starts the rest of the 100 games that a facilitator may have, and gives each all of its
@@ -113,6 +147,8 @@ fn main() {
       panic("a report changed")
     }
   }
+
+  check_reckoning(api, id, neighbor)
 
   // One full account leaves room for another workshop.
   fill_account(api, neighbor)

@@ -1,6 +1,7 @@
 // Starts the built server on upgrade/data, which was saved by a build that allowed any title and
 // took a crop's loss from the whole crop. upgrade/replies has what that build sent for each game.
-// The data can't be made again by today's code, so don't replace it.
+// Then starts it on upgrade/before_reckonings, which has one game from that build, and one from the
+// last build that had no reckonings. Today's code can't make either again, so don't replace them.
 import exec
 import io
 import json { Json }
@@ -8,6 +9,7 @@ import settings
 import web
 
 const saved = embed "upgrade/data/"
+const saved_before_reckonings = embed "upgrade/before_reckonings/"
 const replies = embed "upgrade/replies/"
 
 data Joined is Json { token: Text }
@@ -17,17 +19,36 @@ data Project is Json { number: Int }
 data Losses { crops: Int }
 data VillageYear { harvest: Int, losses: Losses }
 data Report is Json { villages: List<VillageYear> }
+data Listed { id: Text, title: Text }
+data GameList is Json { games: List<Listed> }
+data Share { village: Text, sacks: Int, this_year: Int }
+data Help { village: Text, days: Int }
 
-fn start() -> exec.Child {
-  folder: Path = "data"
-  io.make_folders("data/store")
-  for (name, bytes) in saved {
+data Balance {
+  raised_by: List<Share> = [],
+  lowered_by: List<Share> = [],
+  helped_by: List<Help> = [],
+  harvest_given_up: Int = 0,
+}
+
+data Reckoning is Json { who_paid: List<Text>, villages: List<Balance> }
+
+fn start(data_folder: Literal, files: [(Str, [u8])]) -> exec.Child {
+  folder: Path = "{data_folder}"
+  io.make_folders("{folder}/store")
+  for (name, bytes) in files {
     io.save(folder.inside(name) else panic("a name is relative"), bytes)
   }
 
   program = settings.program("PROGRAM") else panic("PROGRAM isn't set")
-  :started(server) = exec.start(program, exec.Start { output: :pipe, error: :inherit })
-    else panic("the server didn't start")
+  options = exec.Start {
+    output: :pipe,
+    error: :inherit,
+    settings: [exec.EnvVar { name: "DATA", value: "{data_folder}" }],
+    overrides: exec.any_environment(),
+  }
+
+  :started(server) = exec.start(program, options) else panic("the server didn't start")
   if Exec.stream(server, :output)?.next() is none { panic("the server didn't start") }
   server
 }
@@ -55,8 +76,8 @@ fn check_unchanged(api: web.Client, name: Str) -> Text {
   id
 }
 
-fn main() {
-  server = start()
+fn check_old_reports() {
+  server = start("data", saved)
   api = log_in()
   _ = check_unchanged(api, "blamed")
   id = check_unchanged(api, "drowned")
@@ -76,4 +97,43 @@ fn main() {
   }
 
   _ = exec.stop(server, :term, 10s)
+}
+
+fn id_of(api: web.Client, title: Str) -> Text {
+  games = api.get_json<GameList>("/games").games
+  (games.first_where(game => game.title == title) else panic("a game is gone")).id
+}
+
+fn check_reckonings() {
+  server = start("before_reckonings", saved_before_reckonings)
+  api = log_in()
+
+  // Upton's raise broke Ferry's bank in year 1, and Upton repaired what was left in year 2.
+  broken = api.get_json<Reckoning>("/games/{id_of(api, "Broken bank")}/years/2/reckoning")
+  upton = Balance { lowered_by: [Share { village: "Upton", sacks: 38, this_year: 18 }] }
+  ferry = Balance {
+    raised_by: [Share { village: "Upton", sacks: 212, this_year: 120 }],
+    helped_by: [Help { village: "Upton", days: 7 }],
+  }
+
+  if broken.villages != [upton, ferry] { panic("a saved game's reckoning is wrong") }
+
+  // Today's rule would take 190 sacks from Upton, whether or not Ferry had raised its bank.
+  id = id_of(api, "Earlier crop rule")
+  drowned = api.get_json<Reckoning>("/games/{id}/years/1/reckoning")
+  if drowned.villages != [Balance {}, Balance {}]
+      or drowned.who_paid != ["Ferry's works have changed nobody's losses."] {
+    panic("a village is blamed for the change of rule")
+  }
+
+  if api.get_json<Report>("/games/{id}/years/1/report").villages[0].losses.crops != 200 {
+    panic("the past changed")
+  }
+
+  _ = exec.stop(server, :term, 10s)
+}
+
+fn main() {
+  check_old_reports()
+  check_reckonings()
 }

@@ -1,0 +1,2 @@
+
+241305568 13530 17 3 10519

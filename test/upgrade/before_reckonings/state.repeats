@@ -1,0 +1,1 @@
+–½“ï"aèd—¼7Wl£)9¬ª¦X‚ÔøPðöØ
