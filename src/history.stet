@@ -11,7 +11,7 @@ import ./weather { Flood }
 import ./works { Work }
 
 // How a village fared in one year, in sacks.
-pub data Outcome { harvest: Int, lost: Int }
+pub data Outcome { harvest: Int, lost: Int } where lost >= 0
 
 // This counts by today's rules, so a saved report's own account may differ.
 pub fn outcome_of(shore: Shore) -> Outcome {
@@ -28,6 +28,18 @@ pub data Entry { built: List<Work>, days_from: List<Int>, outcome: Outcome }
 pub data Year { flood: Flood, villages: List<Entry> }
 
 pub fn year_of(report: Report) -> Year {
+  claim result.flood == report.flood and result.villages.size == report.run.shores.size
+  claim every at, shore in report.run.shores { result.villages[at].outcome == outcome_of(shore) }
+
+  // Each village has the works that were built there, and no others.
+  claim every at, shore in report.run.shores {
+    every work: Work {
+      result.villages[at].built.has(work) == any finding in report.findings {
+        finding.project.village == shore.village.name and finding.project.work == work
+      }
+    }
+  }
+
   shores = report.run.shores
   villages = shores.map(shore => {
     built = built_at(report, shore.village.name)

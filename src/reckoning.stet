@@ -24,12 +24,49 @@ data Replay { builder: Size, name: Text, outcomes: List<List<Outcome>> }
 
 // Returns each village's balance, in the reports' order.
 pub fn make(past: History) -> List<Balance> {
-  names = past.river.villages().map(village => village.name)
-  var replays = List<Replay>()
-  for builder, name in names {
-    if has_lasting_works(past, builder) {
-      replays.push(Replay { builder, name, outcomes: replay.without(past, builder) })
+  spec villages = past.river.villages()
+
+  claim result.size == villages.size
+  claim every at, balance in result {
+    balance.name == villages[at].name and balance.has_lasting_works == has_lasting_works(past, at)
+  }
+
+  // A village is named only for its lasting works, and for just what its replay shows.
+  claim every at, balance in result {
+    every direction: Direction {
+      every share in balance.shares(direction) {
+        any builder in 0..villages.size {
+          share.village == villages[builder].name
+            and has_lasting_works(past, builder)
+            and share.adds_up(changes(past, replay.without(past, builder), at, direction))
+        }
+      }
     }
+  }
+
+  // We hear of every village whose works changed our losses, even in one year.
+  claim every at, balance in result {
+    every builder, village in villages {
+      every direction: Direction {
+        if has_lasting_works(past, builder)
+            and any change in changes(past, replay.without(past, builder), at, direction) {
+              change > 0
+            } {
+          any share in balance.shares(direction) { share.village == village.name }
+        }
+      }
+    }
+  }
+
+  // Nobody is blamed for more than we really lost.
+  claim every at, balance in result {
+    every share in balance.raised_by { share.sacks <= losses_of(past, at).sum() }
+  }
+
+  names = past.river.villages().map(village => village.name)
+  replays = replay_builders(past, names)
+  prove every each in replays {
+    each.builder < villages.size and each.name == villages[each.builder].name
   }
 
   List.filled_by(names.size, at => Balance {
@@ -42,26 +79,108 @@ pub fn make(past: History) -> List<Balance> {
   })
 }
 
+// Only a village with lasting works is replayed, since any other's replay is the real game.
+fn replay_builders(past: History, names: [Text]) -> List<Replay> {
+  claim every each in result {
+    each.builder < names.size
+      and each.name == names[each.builder]
+      and has_lasting_works(past, each.builder)
+      and identical(each.outcomes, replay.without(past, each.builder))
+  }
+
+  claim every builder in 0..names.size {
+    if has_lasting_works(past, builder) {
+      any each in result { each.builder == builder }
+    }
+  }
+
+  var replays = List<Replay>()
+  for builder, name in names {
+    if has_lasting_works(past, builder) {
+      replays.push(Replay { builder, name, outcomes: replay.without(past, builder) })
+    }
+  }
+
+  replays
+}
+
 fn has_lasting_works(past: History, at: Size) -> Bool {
+  require every year in past.years { at < year.villages.size }
+  claim result == any year in past.years {
+    any work in year.villages[at].built { work is :raise_bank | :set_aside_wetland | :move_granary }
+  }
+
   past.years.any(year => year.villages[at].built.any(work => work.is_lasting()))
 }
 
 type Direction = raised | lowered
 
-fn shares(past: History, replays: [Replay], at: Size, direction: Direction) -> List<Share> {
-  all = replays.map(replayed => share(past, replayed, at, direction))
-  all.filter(each => each.sacks > 0).sorted_by(each => -each.sacks)
+spec fn Balance.shares(self, direction: Direction) -> [Share] {
+  if direction is :raised { @raised_by } else { @lowered_by }
 }
 
-// A year that went the other way counts as 0, so good years never cancel bad ones.
-fn share(past: History, replayed: Replay, at: Size, direction: Direction) -> Share {
+// Good years never cancel bad ones, so a year that went the other way doesn't count.
+spec fn Share.adds_up(self, by_year: [Int]) -> Bool {
+  @sacks > 0
+    and @sacks == by_year.filter(change => change > 0).sum()
+    and @this_year == max(by_year.last() else 0, 0)
+}
+
+fn losses_of(past: History, at: Size) -> List<Int> {
+  past.years.map(year => year.villages[at].outcome.lost)
+}
+
+// Returns how far the works that a replay lacks moved a village's losses this way, in each year.
+fn changes(past: History, replayed: [List<Outcome>], at: Size, direction: Direction) -> List<Int> {
+  claim result.size == past.years.size
+  claim every done, year in past.years {
+    replayed[done][at].lost + (if direction is :raised { result[done] } else { -result[done] })
+      == year.villages[at].outcome.lost
+  }
+
+  real = losses_of(past, at)
+  List.filled_by(real.size, done => {
+    added = real[done] - replayed[done][at].lost
+    if direction is :raised { added } else { -added }
+  })
+}
+
+fn shares(past: History, replays: [Replay], at: Size, direction: Direction) -> List<Share> {
+  claim every share in result {
+    any each in replays {
+      share.village == each.name and share.adds_up(changes(past, each.outcomes, at, direction))
+    }
+  }
+
+  claim every each in replays {
+    if any change in changes(past, each.outcomes, at, direction) { change > 0 } {
+      any share in result { share.village == each.name }
+    }
+  }
+
+  claim if direction is :raised {
+    every share in result { share.sacks <= losses_of(past, at).sum() }
+  }
+
+  found = replays.filter_map(each => share_of(past, each, at, direction))
+  found.sorted_by(share => -share.sacks)
+}
+
+fn share_of(past: History, replayed: Replay, at: Size, direction: Direction) -> Share? {
+  spec by_year = changes(past, replayed.outcomes, at, direction)
+  claim (result is not none) == any change in by_year { change > 0 }
+  claim if result is some(share) { share.village == replayed.name and share.adds_up(by_year) }
+  claim if result is some(share) and direction is :raised {
+    share.sacks <= losses_of(past, at).sum()
+  }
+
   var sacks = 0, this_year = 0
-  for done, year in past.years {
-    added = year.villages[at].outcome.lost - replayed.outcomes[done][at].lost
-    this_year = max(if direction is :raised { added } else { -added }, 0)
+  for change in changes(past, replayed.outcomes, at, direction) {
+    this_year = max(change, 0)
     sacks += this_year
   }
 
+  if sacks == 0 { return none }
   Share { village: replayed.name, sacks, this_year }
 }
 

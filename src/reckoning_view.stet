@@ -16,6 +16,13 @@ pub data BalanceView {
 }
 
 pub fn of(past: History) -> ReckoningView {
+  claim result.villages.size == reckoning.make(past).size
+  claim every at, balance in reckoning.make(past) {
+    result.villages[at].name == balance.name
+      and result.villages[at].raised_by == balance.raised_by
+      and result.villages[at].lowered_by == balance.lowered_by
+  }
+
   balances = reckoning.make(past)
   builders = balances.filter(balance => balance.has_lasting_works)
   ReckoningView {

@@ -1,31 +1,62 @@
 // Plays a game again from year 1, under the same floods, without one village's lasting works.
 import ./flow
 import ./history { History, Outcome, Year }
-import ./river { River, Village }
+import ./river { Village }
 import ./works { Work }
 
 // Returns how every village fares in each year. `builder` is the position of the village whose
 // works are left out.
 pub fn without(past: History, builder: Size) -> List<List<Outcome>> {
-  var river = copy past.river, outcomes = List<List<Outcome>>()
+  var villages = past.river.villages(), outcomes = List<List<Outcome>>()
   for year in past.years {
-    shores = flow.run(built_up(river, year, builder), year.flood).shores
+    river = past.river.with_villages(built_up(villages, year, builder))
+    shores = flow.run(river, year.flood).shores
     outcomes.push(shores.map(shore => history.outcome_of(shore)))
-    river =
-      river.with_villages(shores.map(shore => works.a_year_later(shore.village, shore.bank_height)))
+    villages = shores.map(shore => works.a_year_later(shore.village, shore.bank_height))
   }
 
   outcomes
 }
 
-// Returns the river with all that was really built in this year, but the builder's lasting works.
-fn built_up(river: River, year: Year, builder: Size) -> River {
-  var villages = river.villages()
-  for at, edit village in villages {
-    for work in year.villages[at].built {
-      if at != builder or not work.is_lasting() { work.redo(edit village) }
-    }
+// Returns the villages with all that was really built in this year, but the builder's lasting
+// works.
+fn built_up(take villages: List<Village>, year: Year, builder: Size) -> List<Village> {
+  require villages.size == year.villages.size
+  claim result.size == year.villages.size
+  claim every at, village in old villages {
+    is_replayed(village, result[at], year.villages[at].built, at == builder)
   }
 
-  river.with_villages(villages)
+  for at, edit village in villages {
+    redo_all(edit village, year.villages[at].built, at == builder)
+  }
+
+  villages
+}
+
+fn redo_all(edit village: Village, built: [Work], is_builder: Bool) {
+  claim is_replayed(old village, village, built, is_builder)
+
+  for done, work in built {
+    invariant is_replayed(old village, village, built[..done], is_builder)
+
+    if not (is_builder and work.is_lasting()) { work.redo(edit village) }
+  }
+}
+
+spec fn times(built: [Work], work: Work) -> Int { built.count(each => each == work) }
+
+// Whether `after` is `before` with these works, or for the builder just their repair.
+spec fn is_replayed(before: Village, after: Village, built: [Work], is_builder: Bool) -> Bool {
+  raises = if is_builder { 0 } else { times(built, :raise_bank) }
+  moves = if is_builder { 0 } else { times(built, :move_granary) }
+  set_aside = if is_builder { 0 } else { 3 * times(built, :set_aside_wetland) }
+  after.name == before.name
+    and after.side == before.side
+    and after.homes == before.homes
+    and after.bank_wear == (if times(built, :repair_bank) > 0 { 0 } else { before.bank_wear })
+    and after.bank_height == min(before.bank_height + 30 * raises, 2_000)
+    and (after.granary != before.granary) == (moves % 2 == 1)
+    and after.fields == before.fields - set_aside
+    and after.wetland == before.wetland + set_aside
 }

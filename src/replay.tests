@@ -1,4 +1,5 @@
 import ./game { Game }
+import ./river { River }
 import ./samples { ferry, four_villages, one_reach, upton }
 
 // Plays a game in which each year has these works.
@@ -57,6 +58,6 @@ test "a bank that broke because of a neighbor's work holds in that neighbor's re
 test "a raise that would pass 20 m stops there" {
   (height, raised) = each((1_969, 1_999), (1_970, 2_000), (1_971, 2_000), (2_000, 2_000))
   year = played(one_reach(100), [[("Ferry", :raise_bank)]]).years[0]
-  river = one_reach(100, upton, Village { ..ferry, bank_height: height })
-  expect built_up(river, year, 0).villages()[1].bank_height == raised
+  expect built_up([upton, Village { ..ferry, bank_height: height }], year, 0)[1].bank_height
+    == raised
 }

@@ -52,8 +52,15 @@ pub fn River.villages(self) -> List<Village> { @reaches.flat_map(reach => reach.
 
 // Returns this river with these villages in the places of its own, from upstream to downstream.
 pub fn River.with_villages(self, villages: [Village]) -> River {
+  claim result.has_course_of(self)
+  claim if villages.size == @villages().size { result.villages() == villages }
+
   var reaches = List<Reach>(), placed = 0
-  for reach in @reaches {
+  for at, reach in @reaches {
+    invariant placed == @reaches[..at].flat_map(done => done.villages).size
+    invariant placed <= villages.size
+      and reaches.flat_map(done => done.villages) == villages[..placed]
+
     reaches.push(Reach { ..reach, villages: villages[placed..placed + reach.villages.size] })
     placed += reach.villages.size
   }
