@@ -37,9 +37,7 @@ fn built_up(take villages: List<Village>, year: Year, builder: Size) -> List<Vil
 fn redo_all(edit village: Village, built: [Work], is_builder: Bool) {
   claim is_replayed(old village, village, built, is_builder)
 
-  for done, work in built {
-    invariant is_replayed(old village, village, built[..done], is_builder)
-
+  for work in built {
     if not (is_builder and work.is_lasting()) { work.redo(edit village) }
   }
 }
