@@ -3,7 +3,8 @@
 A flood planning game for neighboring river villages, as an HTTP service that stores its games.
 Villages raise and repair banks, move granaries, set wetlands aside and help one another with the
 work. Each year a seeded flood comes down the facilitator's river. The service reruns it without
-each new work, and reports who paid for whose safety.
+each new work, and reports who paid for whose safety. A reckoning adds up what each village's works
+have cost its neighbors over the years.
 
 ## Running it
 
@@ -64,10 +65,65 @@ Everyone in a game can read it, but only the facilitator sees the seed.
 | `DELETE /games/:id/years/:year/projects/:number` | | Cancels your village's project |
 | `POST /games/:id/years/:year/flood` | | Ends the year, and returns its report (facilitator) |
 | `GET /games/:id/years/:year/report` | | A past year's report |
+| `GET /games/:id/years/:year/reckoning` | | What each village's works have cost and saved, from year 1 to that past year |
 
 A report has `who_paid`, in sentences, and where the `water` went. Each of its `villages` has a
 `story`, the projects that its losses were `raised_by` and `lowered_by`, and the river's level on
 each of the `days`. Each project that was `built` has the losses with and without it.
+
+## The reckoning
+
+A report speaks of a work only in the year that it's built, but a higher bank pushes water at its
+neighbors for good. So a reckoning replays the game from year 1 for each village, under the same
+floods, without that village's *lasting works*: its raises, wetlands and granary moves. Repairs are
+upkeep, and stay in every replay.
+
+Say that in the game above, Upton raises its bank again in year 2, and in year 3 with 13 days from
+Ferry, and that all four repair their banks in years 3 and 6. After year 8's flood,
+`GET /games/:id/years/8/reckoning` gives this, followed by Lowfield and Millbrook:
+
+```json
+{
+  "year": 8,
+  "who_paid": [
+    "Upton's works have saved Upton 1,403 sacks so far. In flood losses, they have cost Ferry 1,132 sacks, Lowfield 333 sacks and Millbrook 333 sacks."
+  ],
+  "villages": [
+    {
+      "name": "Upton",
+      "story": "Upton's own works have lowered its losses by 1,403 sacks. Upton has had help with its work: 18 days from Ferry.",
+      "raised_by": [],
+      "lowered_by": [{"village": "Upton", "sacks": 1403, "this_year": 263}],
+      "helped_by": [{"village": "Ferry", "days": 18}],
+      "harvest_given_up": 0
+    },
+    {
+      "name": "Ferry",
+      "story": "Upton's works have raised Ferry's losses by 1,132 sacks. Ferry has given 18 days to Upton.",
+      "raised_by": [{"village": "Upton", "sacks": 1132, "this_year": 143}],
+      "lowered_by": [],
+      "helped_by": [],
+      "harvest_given_up": 0
+    }
+  ]
+}
+```
+
+`raised_by` adds up the years in which a village loses less in someone's replay than it really did,
+and `lowered_by` those in which it loses more. Good years never cancel bad ones, so a name can be in
+both. `this_year` is the part from the year asked for. `helped_by` has the days that others gave to
+its built projects, and `harvest_given_up` is what its own lasting works have cost it in harvests.
+
+**It can differ from the reports added up.** Here Upton's raises cost its neighbors 1,798 sacks, and
+the reports show 189.
+- A report counts a work for one year. A reckoning counts it in every later year too, along with what
+  followed from it, such as a neighbor's bank that broke and stayed low.
+- A report leaves out one project at a time, and a replay all of a village's lasting works. So a report
+  can blame a granary for coming back down, when in the replay it never went up.
+- A report can blame or thank a repair, and a reckoning never does.
+- A reckoning counts every year by today's crop rule, even where an old report used the earlier one.
+
+Each village is replayed alone, so the shares needn't add up to anyone's losses.
 
 ## The game
 
@@ -115,6 +171,17 @@ for a village that stayed dry. These proofs count losses with the program's own 
 the record that's written as JSON. That count, the JSON, the sentences, the order of the lists and
 `harvest_given_up` are only tested.
 
+**Reckonings.** A village's `raised_by` and `lowered_by` name only villages with lasting works, and
+leave out none of those whose replay lowers or raises its losses in any year. Each entry's `sacks` is
+the exact sum of just those years, and `this_year` is the last year's part. Nobody is blamed for more
+than the village really lost. The step that builds a replay's year does all that was really built, up
+to 20 m, but for that village's lasting works. The compiler checks that the route saves nothing.
+These proofs take the years that the route has read, and what the replay returns, as given. So these
+are only tested: reading the right years, working back to the first river, carrying a replay from one
+year to the next, and that a village with no lasting works changes nothing. So are the count of
+losses, `helped_by`, `harvest_given_up`, the sentences, the JSON, the order of the lists, that they
+name nobody twice, and that nothing done later changes a reckoning.
+
 **Crops.** A flood never takes more of a village's crop than the `harvest` in that year's report, and
 a meter of water takes all of it. Reruns use the same count. The size of a harvest, and the share that
 shallower water takes, are only tested. A report that an older build saved may show a larger loss.
@@ -160,8 +227,10 @@ list of players are opened only for its own facilitator and players. That an out
 it exists, and that a former player can't fetch an old reply again, are only tested.
 
 **Tests.** src/model.tests is a plain model of the game, which shares no logic with the program. It
-checks every number in six years of reports on drawn rivers, and the server's replies as four people
-make drawn moves between crashes. Other tests show that a year ends once, whole, through races,
-crashes and disk faults. A script plays the largest game on the built server, and then fills an
-account's quotas and deletes it, in 96 MB of memory. Another opens two games that an older build
-saved, checks that they and their reports read the same, and plays one of them on.
+checks every number in six years of reports and reckonings on drawn rivers, and the server's replies
+as four people make drawn moves between crashes. Other tests show that a year ends once, whole,
+through races, crashes and disk faults. A script plays the largest game on the built server, and
+checks that its reckoning comes within two seconds, and that moves go on while 24 people ask for it.
+It then fills an account's quotas and deletes it, all in 96 MB of memory. Another opens games that
+older builds saved, checks that two of them and their reports read the same, plays one on, and checks
+the reckonings of two more.
