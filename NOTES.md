@@ -1,5 +1,11 @@
 # Notes
 
+## Open questions about the spec
+- **May a player preview a flood that hasn't come yet?** The ticket on previews lets everyone in a game
+  ask for any year's flood, but that would show players the floods to come, against rule 7. We keep the
+  rule, so only the facilitator may try this year's flood or a later one. If players should too, rule 7
+  has to go.
+
 ## Rules that must always hold
 1. Every unit of water that enters the valley is stored, soaked up or passed downstream.
 2. A bank spills only when the water stands above it, and only a neglected bank breaks.
@@ -19,6 +25,9 @@
     less damage that year. We hear of every village whose works raised or lowered them, and by how
     much.
 12. Asking for a reckoning changes nothing, and nothing done later changes a year's reckoning.
+13. Asking for a preview changes nothing in our game, and saves no report.
+14. A preview shows just the water, losses and blame that the report would, if that flood came with the
+    plan as it stands.
 
 ## Other rules
 **Floods**
@@ -77,6 +86,13 @@ would be, and in the same way.
 - Real years and replays are both counted by today's crop rule, even where a saved report used the
   earlier one.
 - The largest game's reckoning comes within two seconds, and doesn't hold up anyone's moves.
+
+**Previews** are of the year that's being planned, and anyone in the game may ask as often as they like.
+- With no `flood`, one sends an average flood, of 40, 60, 80, 100, 80, 60 and 40%.
+- `flood` is a year from 1 to 50, and anything else gets 400, even an empty one. A flood that has come
+  is the one in its report. A player who asks for any other gets 403 `not_the_facilitator`.
+- As for a proposal, a 400 comes first, then an outsider's 404, `game_over`, `wrong_year` and the 403.
+- The largest game's preview comes within a second.
 
 **Projects**
 - A village can plan each kind of work once a year. It can't repair a bank with no wear, raise one
