@@ -8,7 +8,7 @@ import ./plan { Plan, Project, Refusal }
 import ./rebuild
 import ./report { Account, Report }
 import ./river { Count, Reach, River, Village }
-import ./weather { Seed }
+import ./weather { Flood, Seed }
 import ./works { Work }
 
 pub const last_year = 50
@@ -81,6 +81,11 @@ pub fn Game.cancel(edit self, number: Int) {
 // `lapsed` is the projects that were still short of days when the flood came.
 pub data PastYear { report: Report, lapsed: List<Project> }
 
+// How the year would end if this flood came now.
+pub fn Game.preview(self, flood: Flood) -> PastYear {
+  PastYear { report: report.make(@river, @plan.staffed(), flood), lapsed: @plan.short_of_days() }
+}
+
 // Builds what has been staffed, sends the year's flood, and starts the next year.
 pub fn Game.end_year(edit self) -> PastYear {
   require not @is_over()
@@ -116,13 +121,12 @@ pub fn Game.end_year(edit self) -> PastYear {
   claim if result.is_of(old self) returns is_ours { is_ours }
   claim if @follows(old self, result.report) returns does_follow { does_follow }
 
-  outcome = report.make(@river, @plan.staffed(), weather.flood_of(@seed, @year))
-  lapsed = @plan.short_of_days()
-  settle(edit @sacks, outcome.accounts)
-  for edit reach in @river.reaches { pass_year(edit reach, outcome.run) }
+  past = @preview(weather.flood_of(@seed, @year))
+  settle(edit @sacks, past.report.accounts)
+  for edit reach in @river.reaches { pass_year(edit reach, past.report.run) }
   @plan = Plan(@river)
   @year += 1
-  PastYear { report: outcome, lapsed }
+  past
 }
 
 // Whether each village has gained its harvest less its losses, and no other count has changed.

@@ -259,6 +259,12 @@ pub fn Model.end_year(edit self, strength_by_day: [Int]) -> Year {
   report
 }
 
+// Ends the year in a copy of the game.
+pub fn Model.preview(self, strength_by_day: [Int]) -> Year {
+  var rehearsal = copy self
+  rehearsal.end_year(strength_by_day)
+}
+
 // The largest comes first, and of two that tie, the earlier project.
 fn insert_by_size(edit reasons: List<Reason>, reason: Reason) {
   reasons.insert(reasons.count(other => other.sacks >= reason.sacks), reason)

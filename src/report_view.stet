@@ -1,4 +1,5 @@
-// What a year's report looks like in a response.
+// What a year's report, or a preview of it, looks like in a response.
+import format { Flat }
 import json { Json }
 import ./flow { Run }
 import ./game { PastYear }
@@ -44,6 +45,13 @@ pub fn of(year: Int, past: PastYear) -> ReportView {
     built: past.report.findings.map(finding => built_project(finding)),
     lapsed: past.lapsed.map(project => views.of_project(project)),
   }
+}
+
+// The report's fields are written beside `preview`.
+pub data PreviewView is Json { preview: Bool, report: Flat<ReportView> }
+
+pub fn of_preview(year: Int, tried: PastYear) -> PreviewView {
+  PreviewView { preview: true, report: Flat(of(year, tried)) }
 }
 
 pub data Water { entered: Int, stored: Int, soaked_up: Int, passed_downstream: Int }

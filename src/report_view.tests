@@ -1,4 +1,5 @@
-// Plays drawn games in the program and in the model, and compares every number in each report.
+// Plays drawn games in the program and in the model, and compares every number in each report and
+// preview.
 import random
 import ./drawn { draw_move, draw_river }
 import ./game { Game }
@@ -12,6 +13,10 @@ fn play_both(seed: Seed) -> List<Year> {
   var game = Game("Drawn", seed, river), plain = Model { valley: model.valley_of(river) }
   for year in 1..=6 {
     for _ in 0..rng.below(24) { draw_move(edit rng, edit game, edit plain) }
+    tried = weather.flood_of(seed, year + 1)
+    previewed = json.decode<Year>(json.encode(of_preview(year, game.preview(tried))))
+    expect previewed == plain.preview(tried.strength_by_day.map(strength => Int(strength)))
+
     flood = weather.flood_of(seed, year).strength_by_day.map(strength => Int(strength))
     reported = json.decode<Year>(json.encode(of(year, game.end_year())))
     expect reported == plain.end_year(flood)
