@@ -338,6 +338,7 @@ test "nothing that a facilitator does in one game shows in another of theirs" wi
       "{game}/years/2/report",
       "{game}/years/1/reckoning",
       "{game}/years/2/reckoning",
+      "{game}/years/2/preview",
     ]
 
     seen = paths.map(path => bo.get(path).body)
@@ -748,6 +749,72 @@ test "a reckoning that races a flood or its game's deletion is whole, or isn't f
     for reply in replies[..2] { expect reply.body == whole or reply.status() == 404 }
     expect replies[2].status() == 201 and replies[3].status() == 204
     expect ann.get("{game}/years/2/reckoning").body == whole
+  })
+}
+
+fn numbers_of(preview: scenarios.Reply) -> model.Year {
+  expect preview.json_at("preview") == "true"
+  json.decode<model.Year>(preview.body)
+}
+
+fn losses_in(year: model.Year) -> List<Int> { year.villages.map(village => village.lost) }
+
+// What the year's projects added to each village's losses, and took from them.
+fn blame_in(year: model.Year) -> List<(Int, Int)> {
+  year.villages.map(village => {
+    (village.raised_by.sum(reason => reason.sacks), village.lowered_by.sum(reason => reason.sacks))
+  })
+}
+
+test "a player tries the plan against an average flood, before and after helping" with scenarios {
+  with_server(() => {
+    (ann, bo) = (sign_up("ann"), sign_up("bo"))
+    game = start_game(ann)
+    year = "{game}/years/1"
+    _ = seat(ann, game, bo, "Ferry")
+    _ = ann.post("{year}/projects", `{"village":"Upton","work":"raise_bank","days":20}`)
+    before = ann.get(game).body
+    unaided = numbers_of(bo.get("{year}/preview"))
+    expect unaided.year == 1 and unaided.strength_by_day == [40, 60, 80, 100, 80, 60, 40]
+    expect unaided.built.is_empty() and unaided.lapsed.map(job => job.work) == [:raise_bank]
+    expect losses_in(unaided) == [32, 32, 92, 92]
+    expect ann.get(game).body == before and ann.get(game).int_at("projects.0.days_short") == 5
+    expect bo.get("{year}/report").status() == 404
+
+    expect bo.post("{year}/projects/1/offers", offer("Ferry", 5)).status() == 200
+    aided = numbers_of(bo.get("{year}/preview"))
+    expect aided.built.map(each => each.project.work) == [:raise_bank] and aided.lapsed.is_empty()
+    expect losses_in(aided) == [0, 50, 98, 98]
+    expect blame_in(aided) == [(0, 32), (18, 0), (6, 0), (6, 0)]
+    expect aided.water
+      == model.Water { entered: 23_920, stored: 560, soaked_up: 2_780, passed_downstream: 20_580 }
+  })
+}
+
+test "a preview is refused just as a proposal is" with scenarios {
+  with_server(() => {
+    (ann, bo, eve) = (sign_up("ann"), sign_up("bo"), sign_up("eve"))
+    (game, finished) = (start_game(ann), start_game(ann))
+    bo_id = seat(ann, game, bo, "Ferry")
+    play(ann, game, 2, [])
+    play(ann, finished, 50, [])
+    expect bo.get("{game}/years/3/preview").status() == 200
+    expect ann.delete("{game}/players/{bo_id}").status() == 204
+    for (client, year, status, code) in [
+      (ann, "{game}/years/2", 409, "wrong_year"),
+      (ann, "{game}/years/4", 409, "wrong_year"),
+      (ann, "{game}/years/-1", 409, "wrong_year"),
+      (ann, "{finished}/years/50", 409, "game_over"),
+      (ann, "{finished}/years/51", 409, "game_over"),
+      (eve, "{game}/years/3", 404, "not_found"),
+      (eve, "{game}/years/4", 404, "not_found"),
+      (eve, "{finished}/years/51", 404, "not_found"),
+      (bo, "{game}/years/3", 404, "not_found"),
+    ] {
+      refused = client.get("{year}/preview")
+      expect refused.status() == status and refused.text_at("error") == code
+      expect refused.body == client.post("{year}/projects", proposal("Ferry", "raise_bank")).body
+    }
   })
 }
 

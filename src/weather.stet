@@ -13,6 +13,8 @@ pub type Strength = Int where 0 <= it <= 150
 
 pub data Flood is Json { strength_by_day: List<Strength> }
 
+pub const average_flood = Flood { strength_by_day: [40, 60, 80, 100, 80, 60, 40] }
+
 // A flood rises to its peak on the third, fourth or fifth day, and then falls.
 pub fn flood_of(seed: Seed, year: Int) -> Flood {
   var rng = random.stream(seed, year), strength_by_day = List<Strength>()

@@ -1,16 +1,29 @@
-// The routes for sending a year's flood, and for reading its report and its reckoning.
+// The routes for previewing and sending a year's flood, and for reading its report and its
+// reckoning.
 import server/http { Created, Reply, Request, Response, SignedIn }
 import server/verbs { Verbs }
 import ./access { Viewer }
 import ./history { History }
 import ./reckoning_view { ReckoningView }
-import ./report_view { ReportView }
+import ./report_view { PreviewView, ReportView }
 import ./state { State, database }
+import ./weather
 
 pub fn add_routes(edit router: http.Router<Text>) {
+  router.read("GET /games/:id/years/:year/preview", show_preview)
   router.write("POST /games/:id/years/:year/flood", flood)
   router.read("GET /games/:id/years/:year/report", show_report)
   router.read("GET /games/:id/years/:year/reckoning", show_reckoning)
+}
+
+fn show_preview(caller: SignedIn<Text>, request: Request, id: Str, year: Int) -> PreviewView {
+  database.read(request, state => previewed(state, caller, id, year))
+}
+
+fn previewed(state: State, caller: SignedIn<Text>, id: Str, year: Int) -> PreviewView {
+  game = access.viewer_for(state, caller, id).game(state)
+  game.check_open(year)
+  report_view.of_preview(year, game.preview(weather.average_flood))
 }
 
 // The path names the year, so a request that's sent twice can't bring next year's flood too.
