@@ -9,6 +9,7 @@ import server/private_rows { Private, Reader }
 import server/saved_state { Tx }
 import ./game { Game, PastYear }
 import ./state { Invitation, Seat, State }
+import ./weather { Flood }
 
 // Who may start a game: any member, or only one who sends the agency's key.
 pub type Door { key: Secret? }
@@ -137,6 +138,24 @@ pub fn Viewer.record(self, edit state: State, year: Int, take past: PastYear) {
 // The seed foretells every flood, so players don't see it.
 pub fn Viewer.seed_of(self, game: Game) -> Int? {
   if @role is :facilitator { game.reveal_seed() } else { none }
+}
+
+// A game's flood of any year. One that has come is read from its report, so that a player's answer
+// never depends on the seed.
+pub fn Viewer.flood_of(self, state: State, game: Game, year: Int) -> Flood {
+  if year < game.year { @past_year(state, year).report.flood } else { @foresee(game, year) }
+}
+
+// A claim in main.stet lets this work out a flood that hasn't been sent.
+pub fn Viewer.foresee(self, game: Game, year: Int) -> Flood {
+  claim succeeds == (@role is :facilitator)
+
+  seed = @seed_of(game) else fail error.forbidden(
+    "Only the facilitator can try a flood that hasn't come yet.",
+    code: "not_the_facilitator",
+  )
+
+  weather.flood_of(seed, year)
 }
 
 // Each player's member id and seat.

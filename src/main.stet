@@ -32,10 +32,10 @@ claim never uses private_rows.read_as except [
   state.State.rules,
 ]
 
-// The seed leaves a game only to be shown to its facilitator, and no route works out a flood but
-// the one that sends it. secrecy.stet has the rest.
+// The seed leaves a game only to be shown to its facilitator, and a flood is worked out only to
+// be sent, or for the facilitator to try. secrecy.stet has the rest.
 claim never uses game.Game.reveal_seed except [access.Viewer.seed_of]
-claim never uses weather.flood_of except [years.flood, state.State.rules]
+claim never uses weather.flood_of except [years.flood, access.Viewer.foresee, state.State.rules]
 
 // A report is saved just as it was worked out. The store doesn't rerun the floods to check that.
 claim before access.Viewer.record(_, _, _, past) inside years.flood {

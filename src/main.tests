@@ -339,6 +339,7 @@ test "nothing that a facilitator does in one game shows in another of theirs" wi
       "{game}/years/1/reckoning",
       "{game}/years/2/reckoning",
       "{game}/years/2/preview",
+      "{game}/years/2/preview?flood=1",
     ]
 
     seen = paths.map(path => bo.get(path).body)
@@ -791,6 +792,81 @@ test "a player tries the plan against an average flood, before and after helping
   })
 }
 
+// The report that a preview foretells.
+fn less_its_mark(preview: scenarios.Reply) -> Text {
+  expect preview.body.starts_with(`{"preview":true,`)
+  preview.body.replace(`"preview":true,`, "")
+}
+
+test "the facilitator rehearses a flood, and a player tries a repair against it later"
+    with scenarios {
+  with_server(() => {
+    (ann, bo) = (sign_up("ann"), sign_up("bo"))
+    game = start_game(ann)
+    _ = seat(ann, game, bo, "Ferry")
+    _ = ann.post("{game}/years/1/projects", `{"village":"Upton","work":"raise_bank","days":20}`)
+    _ = bo.post("{game}/years/1/projects/1/offers", offer("Ferry", 5))
+    rehearsal = ann.get("{game}/years/1/preview?flood=1")
+    first = numbers_of(rehearsal)
+    expect first.strength_by_day == [51, 76, 102, 128, 102, 76, 51]
+    expect losses_in(first) == [30, 336, 365, 365]
+    expect ann.post("{game}/years/1/flood", "").body == less_its_mark(rehearsal)
+    expect bo.get("{game}/years/1/report").body == less_its_mark(rehearsal)
+
+    play(ann, game, 2, [])
+    neglected = numbers_of(bo.get("{game}/years/3/preview?flood=1"))
+    expect neglected.year == 3 and neglected.strength_by_day == first.strength_by_day
+    expect neglected.villages.all(village => village.breach is not none)
+    expect losses_in(neglected) == [422, 454, 442, 442]
+    places = json.decode<ShownGame>(bo.get(game).body).river.places()
+    expect places.map(place => place.bank_height) == [180, 150, 150, 150]
+
+    expect bo.post("{game}/years/3/projects", proposal("Ferry", "repair_bank")).status() == 201
+    repaired = numbers_of(bo.get("{game}/years/3/preview?flood=1"))
+    expect repaired.villages[1].breach is none and losses_in(repaired) == [470, 30, 468, 468]
+    expect blame_in(repaired) == [(48, 0), (0, 424), (26, 0), (26, 0)]
+  })
+}
+
+test "the facilitator may try any year's flood, and a player only those that have come"
+    with scenarios {
+  year = each(1, 3, 50)
+  with_server(() => {
+    (ann, bo) = (sign_up("ann"), sign_up("bo"))
+    game = start_game(ann)
+    _ = seat(ann, game, bo, "Ferry")
+    play(ann, game, year - 1, [])
+    for tried in 1..=50 {
+      path = "{game}/years/{year}/preview?flood={tried}"
+      (anns, bos) = (ann.get(path), bo.get(path))
+      expect anns.json_at("strength_by_day")
+        == json.encode(weather.flood_of(7, tried).strength_by_day)
+      if tried < year {
+        expect bos.body == anns.body
+      } else {
+        expect bos.status() == 403 and bos.text_at("error") == "not_the_facilitator"
+      }
+    }
+
+    // Naming a later year in the path doesn't make its floods past ones.
+    expect bo.get("{game}/years/{year + 1}/preview?flood={year}").text_at("error") == "wrong_year"
+  })
+}
+
+test "a flood is chosen by a whole number from 1 to 50, and nothing else" with scenarios {
+  with_server(() => {
+    ann = sign_up("ann")
+    game = start_game(ann)
+    play(ann, game, 2, [])
+    for flood in [
+      "0", "51", "1.5", "big", "", "-1", "1e1", "%201", "1&flood=2", "18446744073709551617",
+    ] {
+      refused = ann.get("{game}/years/3/preview?flood={flood}")
+      expect refused.status() == 400 and refused.text_at("field") == "flood"
+    }
+  })
+}
+
 test "a preview is refused just as a proposal is" with scenarios {
   with_server(() => {
     (ann, bo, eve) = (sign_up("ann"), sign_up("bo"), sign_up("eve"))
@@ -1171,10 +1247,14 @@ test "a player learns nothing of the seed but the floods that have come" with sc
       bo.post("{year}/flood", ""),
       bo.get("{year}/report"),
       bo.get("{year}/reckoning"),
+      bo.get("{year}/preview"),
+      bo.get("{year}/preview?flood=1"),
+      bo.get("{year}/preview?flood=2"),
+      bo.get("{year}/preview?flood=50"),
     ]
 
     expect replies.map(reply => reply.status())
-      == [201, 409, 403, 409, 200, 409, 200, 204, 403, 404, 404]
+      == [201, 409, 403, 409, 200, 409, 200, 204, 403, 404, 404, 200, 200, 403, 403]
   })
 }
 

@@ -3,6 +3,7 @@
 import server/http { Created, Reply, Request, Response, SignedIn }
 import server/verbs { Verbs }
 import ./access { Viewer }
+import ./game
 import ./history { History }
 import ./reckoning_view { ReckoningView }
 import ./report_view { PreviewView, ReportView }
@@ -16,14 +17,39 @@ pub fn add_routes(edit router: http.Router<Text>) {
   router.read("GET /games/:id/years/:year/reckoning", show_reckoning)
 }
 
-fn show_preview(caller: SignedIn<Text>, request: Request, id: Str, year: Int) -> PreviewView {
-  database.read(request, state => previewed(state, caller, id, year))
+type FloodYear = Int where 1 <= it <= game.last_year
+
+// An empty `flood` is refused, and isn't taken for the average one.
+data Trial { flood: FloodYear? = none }
+Trial is http.Query { null_is_none = false }
+
+fn show_preview(
+  caller: SignedIn<Text>,
+  request: Request,
+  id: Str,
+  year: Int,
+  trial: Trial,
+) -> PreviewView {
+  database.read(request, state => previewed(state, caller, id, year, trial.flood))
 }
 
-fn previewed(state: State, caller: SignedIn<Text>, id: Str, year: Int) -> PreviewView {
-  game = access.viewer_for(state, caller, id).game(state)
+fn previewed(
+  state: State,
+  caller: SignedIn<Text>,
+  id: Str,
+  year: Int,
+  flood_year: FloodYear?,
+) -> PreviewView {
+  viewer = access.viewer_for(state, caller, id)
+  game = viewer.game(state)
   game.check_open(year)
-  report_view.of_preview(year, game.preview(weather.average_flood))
+  tried = if flood_year is some(chosen) {
+    viewer.flood_of(state, game, chosen)
+  } else {
+    weather.average_flood
+  }
+
+  report_view.of_preview(year, game.preview(tried))
 }
 
 // The path names the year, so a request that's sent twice can't bring next year's flood too.
