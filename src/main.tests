@@ -894,6 +894,33 @@ test "a preview is refused just as a proposal is" with scenarios {
   })
 }
 
+test "a preview that races an offer and the flood is of one moment, and disturbs neither"
+    with scenarios {
+  with_server(() => {
+    (ann, bo) = (sign_up("ann"), sign_up("bo"))
+    game = start_game(ann)
+    year = "{game}/years/1"
+    _ = seat(ann, game, bo, "Ferry")
+    _ = ann.post("{year}/projects", `{"village":"Upton","work":"raise_bank","days":20}`)
+    _ = bo.post("{year}/projects/1/offers", offer("Ferry", 5))
+    built = ann.get("{year}/preview?flood=1")
+    _ = bo.post("{year}/projects/1/offers", offer("Ferry", 0))
+    lapsed = ann.get("{year}/preview?flood=1")
+    calls = [
+      ann.new_request("GET", "{year}/preview?flood=1", ""),
+      bo.new_request("GET", "{year}/preview?flood=1", ""),
+      bo.new_request("POST", "{year}/projects/1/offers", offer("Ferry", 5)),
+      ann.new_request("POST", "{year}/flood", ""),
+    ]
+
+    replies = simulate(only: [], () => tasks.map_index(4, i => calls[i].send()))
+    expect [built.body, lapsed.body].has(replies[0].body)
+      or replies[0].text_at("error") == "wrong_year"
+    expect (replies[1].status(), replies[2].status()) is (403 | 409, 200 | 409)
+    expect replies[3].body == less_its_mark(if replies[2].status() == 200 { built } else { lapsed })
+  })
+}
+
 // Ann facilitates, Bo plays for Upton, Cy for Ferry, and Eve isn't in the game.
 type Person = ann | bo | cy | eve
 
@@ -905,11 +932,13 @@ table Hamlet | title: Str {
 
 type Days = Int where 0 <= it <= 31
 type ProjectNumber = Int where 1 <= it <= 3
+type EarlyYear = Int where 1 <= it <= 3
 
 type Move =
   | propose(Hamlet, Work, Days?)
   | offer(Hamlet, ProjectNumber, Days)
   | cancel(ProjectNumber)
+  | preview(EarlyYear?)
   | flood
   | crash
 
@@ -950,6 +979,8 @@ fn expected_status(edit plain: Model, person: Person, move: Move) -> Int {
       is_theirs = plain.jobs.any(job => job.number == number and person.speaks_for(job.village))
       if is_theirs and plain.cancel(number) { 204 } else { 403 }
     }
+    :preview(some(tried)) if person is not :ann and tried >= plain.year => 403
+    :preview(_) => 200
     :flood => if person is :ann { 201 } else { 403 }
     :crash => 200
   }
@@ -965,6 +996,8 @@ fn send(client: TestClient, game: Str, year: Int, move: Move) -> scenarios.Reply
     :offer(village, number, days) =>
       client.post("{projects}/{number}/offers", offer(village.title, days))
     :cancel(number) => client.delete("{projects}/{number}")
+    :preview(none) => client.get("{game}/years/{year}/preview")
+    :preview(some(tried)) => client.get("{game}/years/{year}/preview?flood={tried}")
     :flood => client.post("{game}/years/{year}/flood", "")
     :crash => {
       kill()
@@ -972,6 +1005,12 @@ fn send(client: TestClient, game: Str, year: Int, move: Move) -> scenarios.Reply
       client.get(game)
     }
   }
+}
+
+// Seed 7's flood of this year, or else an average one.
+fn strengths_of(year: Int?) -> List<Int> {
+  chosen = year else return [40, 60, 80, 100, 80, 60, 40]
+  weather.flood_of(7, chosen).strength_by_day.map(strength => Int(strength))
 }
 
 data ShownVillage { name: Text, sacks: Int, free_days: Int, possible_works: Map<Text, Int> }
@@ -1008,9 +1047,12 @@ test "whoever makes whatever moves, the replies agree with the plain model" (mov
     for (person, move) in opening + moves + [(Person.ann, Move.flood)] {
       reply = send(clients[Int(person)], game, plain.year, move)
       expect reply.status() == expected_status(edit plain, person, move)
+      if move is :preview(tried) and reply.status() == 200 {
+        expect numbers_of(reply) == plain.preview(strengths_of(tried))
+      }
+
       if (person, move) is (:ann, :flood) {
-        flood = weather.flood_of(7, plain.year).strength_by_day.map(strength => Int(strength))
-        expect json.decode<model.Year>(reply.body) == plain.end_year(flood)
+        expect json.decode<model.Year>(reply.body) == plain.end_year(strengths_of(plain.year))
         reports.push(reply.body)
       }
 
