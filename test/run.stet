@@ -46,6 +46,13 @@ fn proposal(village: Int, work: Str) -> Text {
   json.object().put("village", village_name(village)).put("work", work).finish()
 }
 
+fn preview(api: web.Client, id: Str, year: Int) -> Report {
+  asked = Clock.monotonic()
+  tried = api.get_json<Report>("/games/{id}/years/{year}/preview?flood={year}")
+  if Clock.monotonic() - asked > 1s { panic("a preview was late") }
+  tried
+}
+
 // Every village builds every work, so the flood is rerun 96 times.
 fn play_year(api: web.Client, id: Str, year: Int) -> Report {
   for number in 0..24 {
@@ -54,7 +61,9 @@ fn play_year(api: web.Client, id: Str, year: Int) -> Report {
     }
   }
 
+  foretold = preview(api, id, year)
   report = api.post_json<Report>("/games/{id}/years/{year}/flood", `{}`)
+  if report != foretold { panic("a report differs from its preview") }
   Water { entered, stored, soaked_up, passed_downstream } = report.water
   if entered != stored + soaked_up + passed_downstream { panic("water went missing") }
   if report.who_paid.size != 96 { panic("a project wasn't built") }

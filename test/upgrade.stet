@@ -18,7 +18,7 @@ data Game is Json { id: Text, title: Text, villages: List<Standing> }
 data Project is Json { number: Int }
 data Losses { crops: Int }
 data VillageYear { harvest: Int, losses: Losses }
-data Report is Json { villages: List<VillageYear> }
+data Report is Json { strength_by_day: List<Int>, villages: List<VillageYear> }
 data Listed { id: Text, title: Text }
 data GameList is Json { games: List<Listed> }
 data Share { village: Text, sacks: Int, this_year: Int }
@@ -81,6 +81,15 @@ fn check_old_reports() {
   api = log_in()
   _ = check_unchanged(api, "blamed")
   id = check_unchanged(api, "drowned")
+
+  // A preview sends the saved flood, and counts by today's rule.
+  tried = api.get_json<Report>("/games/{id}/years/2/preview?flood=1")
+  if tried.strength_by_day != json.decode<Report>(old_reply("drowned_report")).strength_by_day
+      or tried.villages[0].losses.crops != 190 {
+    panic("a saved game's preview is wrong")
+  }
+
+  _ = check_unchanged(api, "drowned")
 
   // The game plays on, under today's rule.
   _ = api.post_json<Project>(
