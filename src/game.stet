@@ -83,6 +83,9 @@ pub data PastYear { report: Report, lapsed: List<Project> }
 
 // How the year would end if this flood came now.
 pub fn Game.preview(self, flood: Flood) -> PastYear {
+  claim identical(result.report, report.make(@river, @plan.staffed(), flood))
+  claim identical(result.lapsed, @plan.short_of_days())
+
   PastYear { report: report.make(@river, @plan.staffed(), flood), lapsed: @plan.short_of_days() }
 }
 
@@ -96,6 +99,9 @@ pub fn Game.end_year(edit self) -> PastYear {
     result.report,
     report.make(old @river, (old @plan).staffed(), weather.flood_of(@seed, old @year)),
   )
+
+  // It's just what a preview of that flood would have shown.
+  claim identical(result, (old self).preview(weather.flood_of(@seed, old @year)))
 
   // Nothing is built until its days are all given.
   claim every finding in result.report.findings {

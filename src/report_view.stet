@@ -51,6 +51,8 @@ pub fn of(year: Int, past: PastYear) -> ReportView {
 pub data PreviewView is Json { preview: Bool, report: Flat<ReportView> }
 
 pub fn of_preview(year: Int, tried: PastYear) -> PreviewView {
+  claim result.preview and identical(result.report.value, of(year, tried))
+
   PreviewView { preview: true, report: Flat(of(year, tried)) }
 }
 

@@ -7,6 +7,7 @@ import ./games
 import ./projects { Move }
 import ./state { State }
 import ./weather { Seed }
+import ./years { FloodYear }
 
 // A refusal could give the seed away too.
 type Outcome<T, E> = replied(T) | refused(E)
@@ -53,6 +54,26 @@ pub fn seed_changes_no_game_listed(
   before = outcome(() => games.listed(state, caller, asked_id))
   reseed(edit state, insider, id, seed)
   after = outcome(() => games.listed(state, caller, asked_id))
+  proof_only(identical(before, after))
+}
+
+// Whichever flood a player asks for, their preview or its refusal is the same under any seed.
+pub fn seed_changes_no_preview(
+  edit state: State,
+  insider: SignedIn<Text>,
+  id: Str,
+  seed: Seed,
+  caller: SignedIn<Text>,
+  asked_id: Str,
+  year: Int,
+  flood_year: FloodYear?,
+) -> ProofOnly<Bool> fails nothing {
+  claim result
+
+  if state.games.get(id) is some(stored) and stored.owner == caller.id { return proof_only(true) }
+  before = outcome(() => years.previewed(state, caller, asked_id, year, flood_year))
+  reseed(edit state, insider, id, seed)
+  after = outcome(() => years.previewed(state, caller, asked_id, year, flood_year))
   proof_only(identical(before, after))
 }
 

@@ -17,7 +17,7 @@ pub fn add_routes(edit router: http.Router<Text>) {
   router.read("GET /games/:id/years/:year/reckoning", show_reckoning)
 }
 
-type FloodYear = Int where 1 <= it <= game.last_year
+pub type FloodYear = Int where 1 <= it <= game.last_year
 
 // An empty `flood` is refused, and isn't taken for the average one.
 data Trial { flood: FloodYear? = none }
@@ -33,13 +33,18 @@ fn show_preview(
   database.read(request, state => previewed(state, caller, id, year, trial.flood))
 }
 
-fn previewed(
+pub fn previewed(
   state: State,
   caller: SignedIn<Text>,
   id: Str,
   year: Int,
   flood_year: FloodYear?,
 ) -> PreviewView {
+  // Only the facilitator is shown a flood that hasn't come.
+  claim if succeeds and flood_year is some(chosen) and chosen >= year {
+    state.is_facilitator(caller.id, id)
+  }
+
   viewer = access.viewer_for(state, caller, id)
   game = viewer.game(state)
   game.check_open(year)
