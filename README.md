@@ -4,7 +4,7 @@ A flood planning game for neighboring river villages, as an HTTP service that st
 Villages raise and repair banks, move granaries, set wetlands aside and help one another with the
 work. Each year a seeded flood comes down the facilitator's river. The service reruns it without
 each new work, and reports who paid for whose safety. A reckoning adds up what each village's works
-have cost its neighbors over the years.
+have cost its neighbors over the years, and a preview tries a plan while it can still be changed.
 
 ## Running it
 
@@ -63,6 +63,7 @@ Everyone in a game can read it, but only the facilitator sees the seed.
 | `POST /games/:id/years/:year/projects` | `village`, `work`, optional `days` | Proposes a project. Without `days`, its village gives all that it can |
 | `POST /games/:id/years/:year/projects/:number/offers` | `village`, `days` | Sets what a village gives to any project. 0 takes an offer back |
 | `DELETE /games/:id/years/:year/projects/:number` | | Cancels your village's project |
+| `GET /games/:id/years/:year/preview` | | The report that this year would get if an average flood came now, or with `?flood=N`, year N's |
 | `POST /games/:id/years/:year/flood` | | Ends the year, and returns its report (facilitator) |
 | `GET /games/:id/years/:year/report` | | A past year's report |
 | `GET /games/:id/years/:year/reckoning` | | What each village's works have cost and saved, from year 1 to that past year |
@@ -70,6 +71,28 @@ Everyone in a game can read it, but only the facilitator sees the seed.
 A report has `who_paid`, in sentences, and where the `water` went. Each of its `villages` has a
 `story`, the projects that its losses were `raised_by` and `lowered_by`, and the river's level on
 each of the `days`. Each project that was `built` has the losses with and without it.
+
+## The preview
+
+Anyone in a game can try the year's plan as it stands, and nothing is changed or saved. The reply is a
+report with one more field, `"preview": true`. Projects that have all their days are `built`, and the
+rest are `lapsed`. Put these lines before the flood in the example above:
+
+```sh
+get() { curl -s "$url$1" -H "Authorization: Bearer $token"; }
+get $game/years/1/preview | field who_paid
+get "$game/years/1/preview?flood=1" | field who_paid
+```
+
+The first sends an average flood, whose `strength_by_day` is 40, 60, 80, 100, 80, 60, 40:
+
+> Upton's higher bank saved Upton 32 sacks. In flood losses, it cost Ferry 18 sacks, Lowfield 6 sacks
+> and Millbrook 6 sacks. The work took 20 days from Upton and 5 days from Ferry.
+
+The second sends this game's flood of year 1, so it says just what the report then does. `flood` is a
+year from 1 to 50. **A player may choose only a flood that has already come,** and gets 403
+`not_the_facilitator` for this year's or a later one. The facilitator may rehearse them all, so
+should keep those previews off a screen that players share.
 
 ## The reckoning
 
@@ -171,6 +194,11 @@ for a village that stayed dry. These proofs count losses with the program's own 
 the record that's written as JSON. That count, the JSON, the sentences, the order of the lists and
 `harvest_given_up` are only tested.
 
+**Previews.** Ending a year makes just the report that a preview of that year's flood would. Under any
+flood, a preview is worked out from the game's river and staffed projects as a report is, so the proofs
+on water and blame cover it. The compiler checks that the route saves nothing. That the route sends the
+flood that was asked for, its JSON, and its 400s and 409s are only tested.
+
 **Reckonings.** A village's `raised_by` and `lowered_by` name only villages with lasting works, and
 leave out none of those whose replay lowers or raises its losses in any year. Each entry's `sacks` is
 the exact sum of just those years, and `this_year` is the last year's part. Nobody is blamed for more
@@ -195,13 +223,15 @@ then gains its harvest less its losses, keeps its works and what's left of its b
 year's wear. The shape of a seed's floods is only tested.
 
 **The seed.** Changing it changes nothing in a game as a player reads it, in its entry in their list,
-or in the answer to a proposal, an offer or a cancellation, even a refusal. That's proved of the
-functions that make those replies (src/secrecy.stet), and says nothing of timing. The compiler checks
-that only the game's own module reads it, that `reveal_seed` is called only by the function that shows
-it to the facilitator, and that only the flood's route and the store's rules work out a flood. That
-the module hands it out in no other way, and that the whole server, with its reports, gives away no
-more than the floods that have come, are only tested. Those floods are enough to find a small seed
-such as 7, so leave `seed` out if players mustn't.
+in their previews, or in the answer to a proposal, an offer or a cancellation, even a refusal. That's
+proved of the functions that make those replies (src/secrecy.stet), and says nothing of timing. Only
+the facilitator gets a preview of this year's flood or a later one. The compiler checks that only the
+game's own module reads the seed, and that `reveal_seed` is called only by the function that gives it
+to the facilitator. It also checks that a flood is worked out only by the flood's route, the store's
+rules and a function that's proved to refuse everyone but the facilitator. That the module hands the
+seed out in no other way, and that the whole server, with its reports, gives away no more than the
+floods that have come, are only tested. Those floods are enough to find a small seed such as 7, so
+leave `seed` out if players mustn't.
 
 **The key.** Only `POST /games` builds a game from a title and a river, and only after the `key` that
 was sent has passed the check. That passes just when the server has no key, or the two are the same
@@ -227,10 +257,10 @@ list of players are opened only for its own facilitator and players. That an out
 it exists, and that a former player can't fetch an old reply again, are only tested.
 
 **Tests.** src/model.tests is a plain model of the game, which shares no logic with the program. It
-checks every number in six years of reports and reckonings on drawn rivers, and the server's replies
-as four people make drawn moves between crashes. Other tests show that a year ends once, whole,
+checks every number in six years of previews, reports and reckonings on drawn rivers, and the server's
+replies as four people make drawn moves between crashes. Other tests show that a year ends once, whole,
 through races, crashes and disk faults. A script plays the largest game on the built server, and
-checks that its reckoning comes within two seconds, and that moves go on while 24 people ask for it.
-It then fills an account's quotas and deletes it, all in 96 MB of memory. Another opens games that
-older builds saved, checks that two of them and their reports read the same, plays one on, and checks
-the reckonings of two more.
+checks that each year's preview comes within a second, that its reckoning comes within two, and that
+moves go on while 24 people ask for that. It then fills an account's quotas and deletes it, all in
+96 MB of memory. Another opens games that older builds saved, checks that two of them and their reports
+read the same, previews one and plays it on, and checks the reckonings of two more.
