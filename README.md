@@ -175,86 +175,76 @@ fields, up to all of it. NOTES.md has the remaining numbers.
 
 ## What's proved, and what isn't
 
-The proofs cover every call that finishes, and take the server library's word for its store and for
-who is signed in. That a request doesn't panic, and that a valid one is accepted, are only tested.
+Each rule below is proved, apart from what's called only tested. The proofs cover every call that
+finishes, and take the server library's word for its store and for who is signed in. Throughout, these
+are only tested:
+- That a valid request is accepted, that a bad one gets the right 400 or 409, and that none panics.
+- That a request for a report, a preview or a reckoning is answered from the right river, plan, years
+  and flood. The proofs are about the calculations that those routes call.
+- How many sacks a harvest is, and how many a flood destroys. The proofs use the program's own count.
+- The JSON, the sentences, the order of the lists and `harvest_given_up`.
 
 **Water.** Every unit that enters is stored, soaked up or passed downstream, and a report's four
-totals are those amounts. A bank spills only on a day when its recorded level is above it. The step
-that takes a day's water past a reach records one level for both banks, and never a higher one than
-the water left in the river can hold. A bank stands at its full height unless it broke, only a
-neglected bank breaks, and a village whose bank never spilled stays dry. That the level isn't too
-low, how much spills or soaks in, when a neglected bank gives way and just how much the water destroys
-are only tested.
+totals are those amounts. A bank spills only on a day when the river's level is above it. Each day's
+level is worked out to be the same at both banks, and no higher than the water in the river can stand.
+A bank keeps its full height unless it breaks, and only a neglected bank breaks. A village whose bank
+never spilled stays dry. Only tested: that the level isn't too low, how much spills or soaks in, and
+when a neglected bank gives way.
 
-**Blame.** Every built project is rerun under the same flood, on a river that lacks that one work and
-differs in nothing else. A village's `raised_by` has just the projects without which it loses less,
-and its `lowered_by` just those without which it loses more, each with the exact difference. A
-project's `harmed` and `spared` have those same losses, and leave no village out. Nobody is blamed
-for a village that stayed dry. These proofs count losses with the program's own function, and stop at
-the record that's written as JSON. That count, the JSON, the sentences, the order of the lists and
-`harvest_given_up` are only tested.
+**Blame.** Every built project is rerun under the same flood, on a river that lacks just that one work.
+A village's `raised_by` has just the projects without which it loses less, and its `lowered_by` just
+those without which it loses more, each with the exact difference. A project's `harmed` and `spared`
+have those same losses, and leave no village out. Nobody is blamed for a village that stayed dry.
 
-**Previews.** Ending a year makes just the report that a preview of that year's flood would. Under any
-flood, a preview is worked out from the game's river and staffed projects as a report is, so the proofs
-on water and blame cover it. The compiler checks that the route saves nothing. That the route sends the
-flood that was asked for, its JSON, and its 400s and 409s are only tested.
+**Previews.** Given the same game and flood, a preview is just the report that ending the year makes.
+The rules on water and blame hold for a preview under any flood. Asking for one saves nothing.
 
-**Reckonings.** A village's `raised_by` and `lowered_by` name only villages with lasting works, and
-leave out none of those whose replay lowers or raises its losses in any year. Each entry's `sacks` is
-the exact sum of just those years, and `this_year` is the last year's part. Nobody is blamed for more
-than the village really lost. The step that builds a replay's year does all that was really built, up
-to 20 m, but for that village's lasting works. The compiler checks that the route saves nothing.
-These proofs take the years that the route has read, and what the replay returns, as given. So these
-are only tested: reading the right years, working back to the first river, carrying a replay from one
-year to the next, and that a village with no lasting works changes nothing. So are the count of
-losses, `helped_by`, `harvest_given_up`, the sentences, the JSON, the order of the lists, that they
-name nobody twice, and that nothing done later changes a reckoning.
+**Reckonings.** A village's `raised_by` and `lowered_by` name just the villages whose lasting works,
+going by their replays, raised or lowered its losses in some year. Each entry's `sacks` is the exact
+sum of those years, and `this_year` is the last year's part. Nobody is blamed for more than the village
+really lost. Asking for a reckoning saves nothing.
+
+That the replays themselves are right is only tested, apart from one step: each year builds all that
+was really built, up to 20 m, except the replayed village's lasting works. Also only tested:
+`helped_by`, that a list names nobody twice, and that nothing done later changes a reckoning.
 
 **Crops.** A flood never takes more of a village's crop than the `harvest` in that year's report, and
-a meter of water takes all of it. Reruns use the same count. The size of a harvest, and the share that
-shallower water takes, are only tested. A report that an older build saved may show a larger loss.
+a meter of water takes all of it. A report that an older build saved may show a larger loss.
 
 **Work.** No village gives more days than it has, and nothing is built until all its days are given.
-Every project that has them is built, and the rest lapse. How many days a work takes, and when it
-can't be done, are only tested.
+Every project that has them is built, and the rest lapse. Only tested: how many days a work takes, and
+when it can't be done.
 
-**Years.** Ending a year makes a report on that game's river, staffed projects and flood. Each village
-then gains its harvest less its losses, keeps its works and what's left of its bank, and gains a
-year's wear. The shape of a seed's floods is only tested.
+**Years.** Only the facilitator ends a year. That saves a report on the game's river, its fully staffed
+projects and that year's flood, just as it was worked out. Each village then gains its harvest less its
+losses, keeps its works and what's left of its bank, and gains a year's wear, up to 5. A game starts
+fresh, and its river and sacks change at no other time. A report is saved at no other time, and is
+never edited. Only tested: the shape of a seed's floods.
 
-**The seed.** Changing it changes nothing in a game as a player reads it, in its entry in their list,
-in their previews, or in the answer to a proposal, an offer or a cancellation, even a refusal. That's
-proved of the functions that make those replies (src/secrecy.stet), and says nothing of timing. Only
-the facilitator gets a preview of this year's flood or a later one. The compiler checks that only the
-game's own module reads the seed, and that `reveal_seed` is called only by the function that gives it
-to the facilitator. It also checks that a flood is worked out only by the flood's route, the store's
-rules and a function that's proved to refuse everyone but the facilitator. That the module hands the
-seed out in no other way, and that the whole server, with its reports, gives away no more than the
-floods that have come, are only tested. Those floods are enough to find a small seed such as 7, so
-leave `seed` out if players mustn't.
+**People.** Only a game's facilitator and players can change it, or read it, its reports or its list of
+players. A player changes only their own village's projects, and the days that it gives. Only the
+facilitator invites players, and taking a seat uses up an invitation to that village. Only tested:
+- That taking a seat needs the invitation's code.
+- That removing a player ends their seat, and that they can't fetch an old reply again.
+- That an outsider can't tell that a game exists.
 
-**The key.** Only `POST /games` builds a game from a title and a river, and only after the `key` that
-was sent has passed the check. That passes just when the server has no key, or the two are the same
-text, and the server's key is read from `FACILITATOR_KEY` as it's written. The proof wouldn't cover a
-route that copied a saved game, and there is none. Reading `key` from the body, handing the server's
-key to the route, refusing a short one, and keeping it out of replies, the log and the saved data are
-only tested. A request with an idempotency key leaves a hash of its whole body in the store, so choose
-a key that someone with a copy of the data couldn't guess.
+**The seed.** A game's seed never changes. A player would get the same answer under any other seed when
+they read the game, list their games, ask for a preview, propose, offer or cancel, even if it's a
+refusal. That says nothing of how long the answer takes. Only the facilitator can preview this year's
+flood or a later one. Only tested: that the server as a whole, with its reports, gives away no more
+than the floods that have come. Those floods are enough to find a small seed such as 7, so leave `seed`
+out if players mustn't.
 
-**Stored data.** These are proved for every route, and also checked on every change:
-- Only those in a game change it. A player changes only their own village's projects and the days
-  that it gives.
-- A game starts fresh, and its seed never changes. Its river and sacks change only as a year ends.
-- No game is given a title with control characters. One that an older build saved may have them.
-- Only the facilitator ends a year. That saves a report on its plan, villages and flood, and the next
-  year follows from it. A report is saved at no other time, and is never edited. That the flood's
-  route saves the levels, losses and blame as they were worked out is proved, but isn't checked again.
-- Only the facilitator invites players, and a seat takes an invitation to that village.
+**The key.** Only `POST /games` makes a game from a title and a river, and only after its `key` has
+passed the check. A key passes just when the server has none, or the two are the same text. The server's
+key is read from `FACILITATOR_KEY` just as it's written. Only tested: that the check is handed those two
+keys, that a short key stops the server, and that the key stays out of replies, the log and the saved
+data. A request with an idempotency key leaves a hash of its whole body in the store, so choose a
+facilitator's key that someone with a copy of the data couldn't guess.
 
-The limits on how many games, players and invitations there may be, and on how many rows a change
-adds or removes, are only checked on every change. It's also proved that a game, its reports and its
-list of players are opened only for its own facilitator and players. That an outsider can't tell that
-it exists, and that a former player can't fetch an old reply again, are only tested.
+**Titles and limits.** No game is given a title with control characters, though one that an older build
+saved may have them. The limits on how many games, players and invitations there may be, and on how
+many rows one change adds or removes, aren't proved. The store checks them on every change.
 
 **Tests.** src/model.tests is a plain model of the game, which shares no logic with the program. It
 checks every number in six years of previews, reports and reckonings on drawn rivers, and the server's
