@@ -1,7 +1,9 @@
 // Starts the built server on upgrade/data, which was saved by a build that allowed any title and
 // took a crop's loss from the whole crop. upgrade/replies has what that build sent for each game.
 // Then starts it on upgrade/before_reckonings, which has one game from that build, and one from the
-// last build that had no reckonings. Today's code can't make either again, so don't replace them.
+// last build that had no reckonings. Last comes upgrade/before_gains, from a build whose reports
+// told no gain of harvest, and which allowed Işık beside IŞIK. Today's code can't make any of them
+// again, so don't replace them.
 import exec
 import io
 import json { Json }
@@ -10,14 +12,17 @@ import web
 
 const saved = embed "upgrade/data/"
 const saved_before_reckonings = embed "upgrade/before_reckonings/"
+const saved_before_gains = embed "upgrade/before_gains/"
 const replies = embed "upgrade/replies/"
 
+data Login is Json { name: Text, password: Text }
 data Joined is Json { token: Text }
 data Standing { sacks: Int }
 data Game is Json { id: Text, title: Text, villages: List<Standing> }
-data Project is Json { number: Int }
+data Project is Json { village: Text }
+data Refusal is Json { error: Text }
 data Losses { crops: Int }
-data VillageYear { harvest: Int, losses: Losses }
+data VillageYear { name: Text, harvest: Int, losses: Losses }
 data Report is Json { strength_by_day: List<Int>, villages: List<VillageYear> }
 data Listed { id: Text, title: Text }
 data GameList is Json { games: List<Listed> }
@@ -53,10 +58,11 @@ fn start(data_folder: Literal, files: [(Str, [u8])]) -> exec.Child {
   server
 }
 
-fn log_in() -> web.Client {
+fn log_in(name: Str = "ann") -> web.Client {
   url = settings.url("URL") else panic("URL isn't set")
   var api = web.Client { site: web.site(url) }
-  token = api.post_json<Joined>("/login", `{"name":"ann","password":"a long password"}`).token
+  login = Login { name, password: "a long password" }
+  token = api.post_json<Joined>("/login", json.encode(login)).token
   api.auth = web.bearer_from_secret(copy token, url)
   api
 }
@@ -142,7 +148,34 @@ fn check_reckonings() {
   _ = exec.stop(server, :term, 10s)
 }
 
+// Bo plays for Işık.
+fn check_turkish_names(ann: web.Client, bo: web.Client) {
+  id = id_of(ann, "Turkish names")
+  own = bo.post("/games/{id}/years/1/projects", :json(`{"village":"Işık","work":"raise_bank"}`))
+  if own.status != 201 or own.parse_json<Project>().village != "Işık" {
+    panic("a player can't plan for their own village")
+  }
+
+  other = web.Request { method: "POST", body: :json(`{"village":"IŞIK","work":"raise_bank"}`) }
+  :response(refused) = bo.send("/games/{id}/years/1/projects", other) else panic("no reply")
+  if refused.status != 403 or json.decode<Refusal>(refused.body).error != "not_your_village" {
+    panic("a player can plan for another village")
+  }
+
+  report = ann.post_json<Report>("/games/{id}/years/1/flood", `{}`)
+  if report.villages.map(village => village.name) != ["Işık", "IŞIK"] { panic("a village is gone") }
+}
+
+fn check_games_before_gains() {
+  server = start("before_gains", saved_before_gains)
+  api = log_in()
+  _ = check_unchanged(api, "granary")
+  check_turkish_names(api, log_in("bo"))
+  _ = exec.stop(server, :term, 10s)
+}
+
 fn main() {
   check_old_reports()
   check_reckonings()
+  check_games_before_gains()
 }

@@ -1,0 +1,1 @@
+5‹™™ë¡3uZpel½pÔ©=†ˆÙ¶þÜŽM©fI-Ì
