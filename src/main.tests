@@ -421,6 +421,31 @@ test "the facilitator sends the flood, and every player reads the same report" w
   })
 }
 
+test "a facilitator who means to try a flood doesn't send it" with scenarios {
+  with_server(() => {
+    ann = sign_up("ann")
+    game = start_game(ann)
+    play(ann, game, 1, [])
+    _ = ann.post("{game}/years/2/projects", proposal("Upton", "raise_bank"))
+    before = ann.get(game).body
+    for (query, body) in [
+      ("", `{"preview": true}`),
+      ("", `{"flood": 1}`),
+      ("", "[]"),
+      ("", "not json"),
+      ("?flood=1", `{}`),
+      ("?preview=true", ""),
+    ] {
+      expect ann.post("{game}/years/2/flood{query}", body).status() == 400
+    }
+
+    expect ann.get(game).body == before and ann.get("{game}/years/2/report").status() == 404
+    expect ann.post("{game}/years/2/flood", `{}`).status() == 201
+    expect ann.post("{game}/years/3/flood", "").status() == 201
+    expect ann.get(game).int_at("year") == 4
+  })
+}
+
 test "a report that was worked out by hand" with scenarios {
   with_server(() => {
     ann = sign_up("ann")
