@@ -446,6 +446,71 @@ test "a facilitator who means to try a flood doesn't send it" with scenarios {
   })
 }
 
+type Word = Text where it.size <= 20
+
+const empty_bodies: List<Text> = ["", `{}`, " \{\t}\r\n"]
+
+// Each query and body that says something, in whatever shape, with this word or without.
+fn requests_for_more(word: Str) -> List<(Text, Text)> {
+  (quoted, encoded) = (json.quote(word), word.percent_encode())
+  queries: List<Text> = ["?{encoded}", "?{encoded}=", "?{encoded}=1", "?flood={encoded}"]
+  bodies: List<Text> = [
+    "\{{quoted}:true}",
+    "\{{quoted}:null}",
+    "\{{quoted}:\{}}",
+    "\{}{quoted}",
+    "[{quoted}]",
+    "{encoded}=1",
+    quoted,
+    "null",
+    "0",
+    " ",
+    `{`,
+  ]
+
+  bodies.map(body => ("", body))
+    + queries.flat_map(query => empty_bodies.map(body => (query, body)))
+}
+
+test "a year ends only by a request that asks for nothing else" (word: Word, is_form: Bool)
+    with scenarios {
+  set_time_limit(2m)
+  with_server(() => {
+    ann = sign_up("ann")
+    game = start_game(ann)
+    before = ann.get(game).body
+    body_type: scenarios.BodyType = if is_form { :form } else { :json }
+    for (query, body) in requests_for_more(word) {
+      expect ann.post("{game}/years/1/flood{query}", body, body_type).status() == 400
+    }
+
+    expect ann.get(game).body == before
+    for at, body in empty_bodies {
+      expect ann.post("{game}/years/{at + 1}/flood", body, body_type).status() == 201
+    }
+  })
+}
+
+test "a flood that asks for something else gets 400 before any other refusal, or a repeat's reply"
+    with scenarios {
+  with_server(() => {
+    (ann, bo, eve) = (sign_up("ann"), sign_up("bo"), sign_up("eve"))
+    game = start_game(ann)
+    _ = seat(ann, game, bo, "Upton")
+    for (client, year, usual) in [
+      (eve, "{game}/years/1", 404),
+      (ann, "{game}0/years/1", 404),
+      (bo, "{game}/years/1", 403),
+      (ann, "{game}/years/2", 409),
+      (ann.with_header("idempotency-key", "k"), "{game}/years/1", 201),
+    ] {
+      expect client.post("{year}/flood", "").status() == usual
+      expect client.post("{year}/flood", `{"preview":true}`).status() == 400
+      expect client.post("{year}/flood?flood=1", "").status() == 400
+    }
+  })
+}
+
 test "a report that was worked out by hand" with scenarios {
   with_server(() => {
     ann = sign_up("ann")
