@@ -28,12 +28,15 @@
 13. Asking for a preview changes nothing in our game, and saves no report.
 14. A preview shows just the water, losses and blame that the report would, if that flood came with the
     plan as it stands.
+15. A year ends only by a request that asks for nothing else.
 
 ## Other rules
 **Floods**
 - A flood lasts seven days, and peaks on day 3, 4 or 5 at 70% to 150% of each reach's inflow. It
   depends only on the seed and the year. A game with no seed gets a random one of 10^15. Small seeds
   are allowed, so that a workshop can be replayed.
+- A request to send one may have spaces in and around its `{}`, and any content type. A body of only
+  spaces gets 400, and so does a `?` with nothing after it, even with an idempotency key that was used.
 - Water passes every reach on the day that it enters, and never backs up. Both banks of a reach share
   one level, the highest in whole centimeters that the day's water can hold. A side with no village
   takes no water.

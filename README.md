@@ -64,9 +64,12 @@ Everyone in a game can read it, but only the facilitator sees the seed.
 | `POST /games/:id/years/:year/projects/:number/offers` | `village`, `days` | Sets what a village gives to any project. 0 takes an offer back |
 | `DELETE /games/:id/years/:year/projects/:number` | | Cancels your village's project |
 | `GET /games/:id/years/:year/preview` | | The report that this year would get if an average flood came now, or with `?flood=N`, year N's |
-| `POST /games/:id/years/:year/flood` | | Ends the year, and returns its report (facilitator) |
+| `POST /games/:id/years/:year/flood` | None, or `{}` | Ends the year, and returns its report (facilitator) |
 | `GET /games/:id/years/:year/report` | | A past year's report |
 | `GET /games/:id/years/:year/reckoning` | | What each village's works have cost and saved, from year 1 to that past year |
+
+A flood can't be undone, so any other body, or any query, gets 400 on that route and changes nothing.
+That comes before a 404, 403 or 409. To try a flood, ask for a preview.
 
 A report has `who_paid`, in sentences, and where the `water` went. Each of its `villages` has a
 `story`, the projects that its losses were `raised_by` and `lowered_by`, and the river's level on

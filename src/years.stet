@@ -1,5 +1,7 @@
 // The routes for previewing and sending a year's flood, and for reading its report and its
 // reckoning.
+import error
+import json { Json }
 import server/http { Created, Reply, Request, Response, SignedIn }
 import server/verbs { Verbs }
 import ./access { Viewer }
@@ -57,8 +59,28 @@ pub fn previewed(
   report_view.of_preview(year, game.preview(tried))
 }
 
+data NoFields is Json {}
+
+// A flood can't be undone, so it isn't sent for someone who may have meant only to try one. Typed
+// inputs can't say this, since they need a body, and ignore a query's unknown names.
+fn check_asks_for_nothing_else(request: Request, body: [u8]) {
+  refusal = error.bad_request("A flood takes no fields or query. To try one, ask for a preview.")
+  if request.target().contains("?") { fail refusal }
+  if body.is_empty() { return }
+  _ = json.decode_strict<NoFields>(body) catch _ { fail refusal }
+}
+
 // The path names the year, so a request that's sent twice can't bring next year's flood too.
-fn flood(caller: SignedIn<Text>, request: Request, id: Str, year: Int) -> Response {
+fn flood(
+  caller: SignedIn<Text>,
+  request: Request,
+  id: Str,
+  year: Int,
+  body: http.Body,
+) -> Response {
+  claim before game.Game.end_year(_) { check_asks_for_nothing_else returned _ }
+
+  check_asks_for_nothing_else(request, body.bytes)
   database.write(request, caller, (state, tx) => {
     viewer = access.writer_for(state, tx, id)
     viewer.permit_facilitating()
