@@ -6,7 +6,7 @@ import server/request_search
 import server/scenarios { TestClient, anonymous, as_user, becomes_true, day, kill, start, wait }
 import server/two_worlds
 import ./model { Labor, Model, Part, Tallies, Tally }
-import ./river { River, Village }
+import ./river { Reach, River, Village }
 import ./samples { ferry, one_reach, upton }
 import ./works { Work }
 
@@ -773,6 +773,30 @@ test "good years never cancel bad ones" with scenarios {
       Tally { name: "Upton", lowered_by: by_upton(77, 40), harvest_given_up: 90 },
       Tally { name: "Ferry", raised_by: by_upton(10, 8), lowered_by: by_upton(8, 0) },
     ]
+  })
+}
+
+// Either raise alone breaks Lowfield's bank in year 1.
+fn play_two_raises(ann: TestClient) -> Text {
+  lowfield = Village { name: "Lowfield", side: :left, bank_height: 194, bank_wear: 3, homes: 0 }
+  var river = one_reach(4_000)
+  river.reaches.push(Reach { villages: [lowfield] })
+  game = start_game_on(ann, river)
+  play(ann, game, 2, ["Upton", "Ferry"].map(village => Job { year: 1, village, work: :raise_bank }))
+  game
+}
+
+test "a village that two neighbors harmed together hears of it, though neither is blamed"
+    with scenarios {
+  with_server(() => {
+    ann = sign_up("ann")
+    game = play_two_raises(ann)
+    for (year, lost, without) in [(1, 200, 172), (2, 400, 372)] {
+      expect tallies(ann, game, year)[2] == Tally { name: "Lowfield" }
+      expect ann.get("{game}/years/{year}/reckoning").text_at("villages.2.story")
+        == "Lowfield has lost {lost} sacks in all, and would have lost {without} sacks with no "
+          + "lasting works in the valley."
+    }
   })
 }
 
