@@ -5,7 +5,7 @@ import server/access_test { Customer }
 import server/request_search
 import server/scenarios { TestClient, anonymous, as_user, becomes_true, day, kill, start, wait }
 import server/two_worlds
-import ./model { Labor, Model, Part, Tallies, Tally }
+import ./model { Labor, Model, Part, Tallies, Tally, Totals }
 import ./river { Reach, River, Village }
 import ./samples { ferry, one_reach, upton }
 import ./works { Work }
@@ -1177,6 +1177,7 @@ test "whoever makes whatever moves, the replies agree with the plain model" (mov
       expect clients[2].get("{game}/years/{at + 1}/report").body == report
       reckoning = clients[2].get("{game}/years/{at + 1}/reckoning")
       expect json.decode<Tallies>(reckoning.body) == plain.reckon(at + 1)
+      expect json.decode<Totals>(reckoning.body) == plain.totals(at + 1)
     }
   })
 }

@@ -335,7 +335,7 @@ pub fn Model.cancel(edit self, number: Int) -> Bool {
 pub data Part is Json { village: Text, sacks: Int, this_year: Int }
 pub data Labor is Json { village: Text, days: Int }
 
-// All of a village's reckoning but its story.
+// All of a village's reckoning but its story and its totals.
 pub data Tally {
   name: Text,
   raised_by: List<Part> = [],
@@ -346,11 +346,11 @@ pub data Tally {
 
 pub data Tallies is Json { year: Int, villages: List<Tally> }
 
-// Returns each year's lands in a new game, which has none of this village's works but its repairs.
-fn played_again(seasons: [Season], left_out: Str?) -> List<List<Land>> {
+// Returns each year's lands in a new game, which has none of these villages' works but repairs.
+fn played_again(seasons: [Season], left_out: [Text]) -> List<List<Land>> {
   var again = Model { valley: seasons[0].valley }, years = List<List<Land>>()
   for season in seasons {
-    kept = season.done.filter(job => left_out != job.village or job.work is :repair_bank)
+    kept = season.done.filter(job => not left_out.has(job.village) or job.work is :repair_bank)
     (_, lands) = send_flood(again.valley.after(kept), season.strength_by_day)
     again.start_next_year(lands)
     years.push(lands)
@@ -363,10 +363,10 @@ fn played_again(seasons: [Season], left_out: Str?) -> List<List<Land>> {
 // remembers that valley, and replays everyone.
 pub fn Model.reckon(self, year: Int) -> Tallies {
   seasons = @seasons[..year]
-  (real, done) = (played_again(seasons, none), seasons.flat_map(season => season.done))
+  (real, done) = (played_again(seasons, []), seasons.flat_map(season => season.done))
   var villages = @valley.places().map(place => Tally { name: place.name })
   for other in @valley.places() {
-    replayed = played_again(seasons, other.name)
+    replayed = played_again(seasons, [other.name])
     for at, edit tally in villages {
       changes = List.filled_by(year, past => real[past][at].lost() - replayed[past][at].lost())
       add_part(edit tally.raised_by, other.name, changes)
@@ -398,4 +398,18 @@ fn add_part(edit parts: List<Part>, village: Str, changes: [Int]) {
   if sacks == 0 { return }
   this_year = max(changes[changes.size - 1], 0)
   parts.insert(parts.count(other => other.sacks >= sacks), Part { village, sacks, this_year })
+}
+
+pub data Total { lost: Int, lost_with_no_lasting_works: Int }
+pub data Totals is Json { villages: List<Total> }
+
+pub fn Model.totals(self, year: Int) -> Totals {
+  everyone = @valley.places().map(place => place.name)
+  (real, bare) = (played_again(@seasons[..year], []), played_again(@seasons[..year], everyone))
+  Totals {
+    villages: List.filled_by(everyone.size, at => Total {
+      lost: real.sum(lands => lands[at].lost()),
+      lost_with_no_lasting_works: bare.sum(lands => lands[at].lost()),
+    }),
+  }
 }

@@ -2,7 +2,8 @@
 import random { Rng }
 import ./drawn { draw_move, draw_river }
 import ./game { Game }
-import ./model { Model, Tally }
+import ./model { Model, Tally, Totals }
+import ./reckoning_view
 import ./river { Village }
 import ./samples { ferry, four_villages, one_reach, upton }
 import ./weather { Seed }
@@ -18,6 +19,27 @@ fn tally_of(balance: Balance) -> Tally {
   }
 }
 
+// A village is told its two totals just when they differ, whoever is blamed.
+fn expect_totals(past: History, totals: Totals) {
+  view = reckoning_view.of(past)
+  for at, total in totals.villages {
+    (name, story) = (view.villages[at].name, view.villages[at].story)
+    if total.lost == total.lost_with_no_lasting_works {
+      expect not story.contains("would have lost")
+      continue
+    }
+
+    expect not story.contains("nothing to tell")
+    expect story.ends_with(
+      "{name} has lost {total.lost.with_noun("sack", "sacks")} in all, and would have lost "
+        + "{total.lost_with_no_lasting_works.with_noun("sack", "sacks")} with no lasting works in "
+        + "the valley."
+    )
+  }
+
+  expect json.decode<Totals>(json.encode(view)) == totals
+}
+
 // Ends a year in both, and returns its reckoning, on which they have to agree.
 fn reckon_year(edit game: Game, edit plain: Model, edit past: History) -> List<Tally> {
   report = game.end_year().report
@@ -27,6 +49,7 @@ fn reckon_year(edit game: Game, edit plain: Model, edit past: History) -> List<T
 
   tallies = make(past).map(balance => tally_of(balance))
   expect tallies == plain.reckon(past.years.size).villages
+  expect_totals(past, plain.totals(past.years.size))
   tallies
 }
 
