@@ -29,6 +29,8 @@
 14. A preview shows just the water, losses and blame that the report would, if that flood came with the
     plan as it stands.
 15. A year ends only by a request that asks for nothing else.
+16. If everyone's lasting works together changed our total losses, our reckoning says so, even when it
+    blames nobody.
 
 ## Other rules
 **Floods**

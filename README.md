@@ -117,19 +117,23 @@ Ferry, and that all four repair their banks in years 3 and 6. After year 8's flo
   "villages": [
     {
       "name": "Upton",
-      "story": "Upton's own works have lowered its losses by 1,403 sacks. Upton has had help with its work: 18 days from Ferry.",
+      "story": "Upton's own works have lowered its losses by 1,403 sacks. Upton has had help with its work: 18 days from Ferry. Upton has lost 30 sacks in all, and would have lost 1,433 sacks with no lasting works in the valley.",
       "raised_by": [],
       "lowered_by": [{"village": "Upton", "sacks": 1403, "this_year": 263}],
       "helped_by": [{"village": "Ferry", "days": 18}],
-      "harvest_given_up": 0
+      "harvest_given_up": 0,
+      "lost": 30,
+      "lost_with_no_lasting_works": 1433
     },
     {
       "name": "Ferry",
-      "story": "Upton's works have raised Ferry's losses by 1,132 sacks. Ferry has given 18 days to Upton.",
+      "story": "Upton's works have raised Ferry's losses by 1,132 sacks. Ferry has given 18 days to Upton. Ferry has lost 2,565 sacks in all, and would have lost 1,433 sacks with no lasting works in the valley.",
       "raised_by": [{"village": "Upton", "sacks": 1132, "this_year": 143}],
       "lowered_by": [],
       "helped_by": [],
-      "harvest_given_up": 0
+      "harvest_given_up": 0,
+      "lost": 2565,
+      "lost_with_no_lasting_works": 1433
     }
   ]
 }
@@ -149,7 +153,10 @@ the reports show 189.
 - A report can blame or thank a repair, and a reckoning never does.
 - A reckoning counts every year by today's crop rule, even where an old report used the earlier one.
 
-Each village is replayed alone, so the shares needn't add up to anyone's losses.
+Each village is replayed alone, so the shares needn't add up to anyone's losses, and if either of two
+neighbors' works would have done the same harm, neither is blamed. So one more replay leaves out
+everyone's lasting works at once. `lost_with_no_lasting_works` is what a village loses there, and `lost`
+is what it really lost, both from year 1 on. Just when they differ, its `story` ends by giving both.
 
 ## The game
 

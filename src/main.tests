@@ -640,6 +640,12 @@ fn tallies(ann: TestClient, game: Str, year: Int) -> List<Tally> {
   reckoning.villages
 }
 
+// What each village lost, and would have lost with no lasting works.
+fn totals(ann: TestClient, game: Str, year: Int) -> List<(Int, Int)> {
+  reckoning = json.decode<Totals>(ann.get("{game}/years/{year}/reckoning").body)
+  reckoning.villages.map(total => (total.lost, total.lost_with_no_lasting_works))
+}
+
 fn by_upton(sacks: Int, this_year: Int) -> List<Part> {
   [Part { village: "Upton", sacks, this_year }]
 }
@@ -683,13 +689,17 @@ test "a higher bank goes on costing the neighbors, and nobody is blamed for a re
       Tally { name: "Millbrook", raised_by: by_upton(333, 32) },
     ]
 
+    expect totals(ann, game, 8) == [(30, 1_433), (2_565, 1_433), (2_883, 2_550), (2_883, 2_550)]
+
     reckoning = ann.get("{game}/years/8/reckoning")
     expect reckoning.int_at("who_paid.size") == 1
     expect reckoning.text_at("who_paid.0")
       == "Upton's works have saved Upton 1,403 sacks so far. In flood losses, they have cost Ferry "
         + "1,132 sacks, Lowfield 333 sacks and Millbrook 333 sacks."
     expect reckoning.text_at("villages.1.story")
-      == "Upton's works have raised Ferry's losses by 1,132 sacks. Ferry has given 18 days to Upton."
+      == "Upton's works have raised Ferry's losses by 1,132 sacks. Ferry has given 18 days to "
+        + "Upton. Ferry has lost 2,565 sacks in all, and would have lost 1,433 sacks with no lasting "
+        + "works in the valley."
   })
 }
 
@@ -734,6 +744,7 @@ test "a granary that came back down counts only for its years on the hill" with 
         == "There's nothing to tell about Ferry so far."
     }
 
+    expect totals(ann, game, 4) == [(753, 763), (763, 763)]
     expect ann.get("{game}/years/3/report").int_at("villages.0.raised_by.0.sacks") == 126
   })
 }
@@ -791,6 +802,8 @@ test "a village that two neighbors harmed together hears of it, though neither i
   with_server(() => {
     ann = sign_up("ann")
     game = play_two_raises(ann)
+    expect totals(ann, game, 1) == [(50, 247), (50, 247), (200, 172)]
+    expect totals(ann, game, 2) == [(98, 371), (98, 371), (400, 372)]
     for (year, lost, without) in [(1, 200, 172), (2, 400, 372)] {
       expect tallies(ann, game, year)[2] == Tally { name: "Lowfield" }
       expect ann.get("{game}/years/{year}/reckoning").text_at("villages.2.story")

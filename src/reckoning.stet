@@ -18,6 +18,8 @@ pub data Balance {
   lowered_by: List<Share>,
   helped_by: List<Help>,
   harvest_given_up: Int,
+  lost: Int,
+  lost_with_no_lasting_works: Int,
 }
 
 data Replay { builder: Size, name: Text, outcomes: List<List<Outcome>> }
@@ -38,7 +40,7 @@ pub fn make(past: History) -> List<Balance> {
         any builder in 0..villages.size {
           share.village == villages[builder].name
             and has_lasting_works(past, builder)
-            and share.adds_up(changes(past, replay.without(past, builder), at, direction))
+            and share.adds_up(changes(past, replay.without(past, :village(builder)), at, direction))
         }
       }
     }
@@ -49,7 +51,12 @@ pub fn make(past: History) -> List<Balance> {
     every builder, village in villages {
       every direction: Direction {
         if has_lasting_works(past, builder)
-            and any change in changes(past, replay.without(past, builder), at, direction) {
+            and any change in changes(
+              past,
+              replay.without(past, :village(builder)),
+              at,
+              direction,
+            ) {
               change > 0
             } {
           any share in balance.shares(direction) { share.village == village.name }
@@ -63,8 +70,16 @@ pub fn make(past: History) -> List<Balance> {
     every share in balance.raised_by { share.sacks <= losses_of(past, at).sum() }
   }
 
+  // Works can do together what none does alone, so we're given our losses with all and with none.
+  claim every at, balance in result {
+    balance.lost == past.years.sum(year => year.villages[at].outcome.lost)
+      and balance.lost_with_no_lasting_works
+        == replay.without(past, :everyone).sum(year => year[at].lost)
+  }
+
   names = past.river.villages().map(village => village.name)
   replays = replay_builders(past, names)
+  untouched = replay.without(past, :everyone)
   prove every each in replays {
     each.builder < villages.size and each.name == villages[each.builder].name
   }
@@ -76,6 +91,8 @@ pub fn make(past: History) -> List<Balance> {
     lowered_by: shares(past, replays, at, :lowered),
     helped_by: help(past, names, at),
     harvest_given_up: harvest_given_up(past, replays, at),
+    lost: losses_of(past, at).sum(),
+    lost_with_no_lasting_works: untouched.sum(year => year[at].lost),
   })
 }
 
@@ -85,7 +102,7 @@ fn replay_builders(past: History, names: [Text]) -> List<Replay> {
     each.builder < names.size
       and each.name == names[each.builder]
       and has_lasting_works(past, each.builder)
-      and identical(each.outcomes, replay.without(past, each.builder))
+      and identical(each.outcomes, replay.without(past, :village(each.builder)))
   }
 
   claim every builder in 0..names.size {
@@ -97,7 +114,7 @@ fn replay_builders(past: History, names: [Text]) -> List<Replay> {
   var replays = List<Replay>()
   for builder, name in names {
     if has_lasting_works(past, builder) {
-      replays.push(Replay { builder, name, outcomes: replay.without(past, builder) })
+      replays.push(Replay { builder, name, outcomes: replay.without(past, :village(builder)) })
     }
   }
 

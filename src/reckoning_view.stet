@@ -13,6 +13,8 @@ pub data BalanceView {
   lowered_by: List<Share>,
   helped_by: List<Help>,
   harvest_given_up: Int,
+  lost: Int,
+  lost_with_no_lasting_works: Int,
 }
 
 pub fn of(past: History) -> ReckoningView {
@@ -21,6 +23,8 @@ pub fn of(past: History) -> ReckoningView {
     result.villages[at].name == balance.name
       and result.villages[at].raised_by == balance.raised_by
       and result.villages[at].lowered_by == balance.lowered_by
+      and result.villages[at].lost == balance.lost
+      and result.villages[at].lost_with_no_lasting_works == balance.lost_with_no_lasting_works
   }
 
   balances = reckoning.make(past)
@@ -35,6 +39,8 @@ pub fn of(past: History) -> ReckoningView {
       lowered_by: balance.lowered_by,
       helped_by: balance.helped_by,
       harvest_given_up: balance.harvest_given_up,
+      lost: balance.lost,
+      lost_with_no_lasting_works: balance.lost_with_no_lasting_works,
     }),
   }
 }

@@ -37,10 +37,21 @@ test "a replay is the game in which that village only made its repairs" {
     [],
   ])
 
-  expect without(past, 0) == real(other) and real(other) != real(past)
+  expect without(past, :village(0)) == real(other) and real(other) != real(past)
 
   // Millbrook built nothing that lasts.
-  expect without(past, 3) == real(past)
+  expect without(past, :village(3)) == real(past)
+}
+
+test "a replay without anyone's lasting works is the game in which there were only repairs" {
+  past = played(four_villages(), [
+    [("Upton", :set_aside_wetland), ("Upton", :repair_bank), ("Ferry", :raise_bank)],
+    [("Lowfield", :move_granary), ("Millbrook", :raise_bank)],
+    [("Ferry", :repair_bank)],
+  ])
+
+  other = played(four_villages(), [[("Upton", :repair_bank)], [], [("Ferry", :repair_bank)]])
+  expect without(past, :everyone) == real(other) and real(other) != real(past)
 }
 
 test "a bank that broke because of a neighbor's work holds in that neighbor's replay" {
@@ -52,12 +63,15 @@ test "a bank that broke because of a neighbor's work holds in that neighbor's re
 
   past = played(river, [[("Upton", :raise_bank)], [("Ferry", :repair_bank)]])
   expect real(past).map(year => year[1].lost) == [92, 120]
-  expect without(past, 0).map(year => year[1].lost) == [0, 0]
+  expect without(past, :village(0)).map(year => year[1].lost) == [0, 0]
 }
 
 test "a raise that would pass 20 m stops there" {
   (height, raised) = each((1_969, 1_999), (1_970, 2_000), (1_971, 2_000), (2_000, 2_000))
   year = played(one_reach(100), [[("Ferry", :raise_bank)]]).years[0]
-  expect built_up([upton, Village { ..ferry, bank_height: height }], year, 0)[1].bank_height
-    == raised
+  expect built_up(
+    [upton, Village { ..ferry, bank_height: height }],
+    year,
+    :village(0),
+  )[1].bank_height == raised
 }

@@ -125,6 +125,14 @@ pub fn over_the_years(balances: [Balance], own: Balance) -> Text {
     sentences.push("{name} has gained {sacks(-own.harvest_given_up)} of harvest by its works.")
   }
 
+  // Works act together, so these can differ even when no village is named above.
+  if own.lost != own.lost_with_no_lasting_works {
+    sentences.push(
+      "{name} has lost {sacks(own.lost)} in all, and would have lost "
+        + "{sacks(own.lost_with_no_lasting_works)} with no lasting works in the valley."
+    )
+  }
+
   if sentences.is_empty() { return "There's nothing to tell about {name} so far." }
   sentences.join(" ")
 }

@@ -55,6 +55,8 @@ fn untouched(name: Str) -> Balance {
     lowered_by: [],
     helped_by: [],
     harvest_given_up: 0,
+    lost: 0,
+    lost_with_no_lasting_works: 0,
   }
 }
 

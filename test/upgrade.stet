@@ -37,6 +37,8 @@ data Balance {
 }
 
 data Reckoning is Json { who_paid: List<Text>, villages: List<Balance> }
+data Total { story: Text, lost: Int, lost_with_no_lasting_works: Int }
+data Totals is Json { villages: List<Total> }
 
 fn start(data_folder: Literal, files: [(Str, [u8])]) -> exec.Child {
   folder: Path = "{data_folder}"
@@ -119,6 +121,16 @@ fn id_of(api: web.Client, title: Str) -> Text {
   (games.first_where(game => game.title == title) else panic("a game is gone")).id
 }
 
+// Returns each village's story.
+fn check_totals(api: web.Client, id: Str, year: Int, expected: [(Int, Int)]) -> List<Text> {
+  totals = api.get_json<Totals>("/games/{id}/years/{year}/reckoning").villages
+  if totals.map(total => (total.lost, total.lost_with_no_lasting_works)) != expected {
+    panic("a saved game's total losses are wrong")
+  }
+
+  totals.map(total => total.story)
+}
+
 fn check_reckonings() {
   server = start("before_reckonings", saved_before_reckonings)
   api = log_in()
@@ -141,11 +153,21 @@ fn check_reckonings() {
     panic("a village is blamed for the change of rule")
   }
 
+  _ = check_totals(api, id, 1, [(190, 190), (200, 200)])
   if api.get_json<Report>("/games/{id}/years/1/report").villages[0].losses.crops != 200 {
     panic("the past changed")
   }
 
   _ = exec.stop(server, :term, 10s)
+}
+
+fn check_two_raises(api: web.Client) {
+  id = id_of(api, "Two raises")
+  _ = check_totals(api, id, 1, [(50, 247), (50, 247), (200, 172)])
+  stories = check_totals(api, id, 2, [(98, 371), (98, 371), (400, 372)])
+  if not stories[2].starts_with("Lowfield has lost 400 sacks in all, and would have lost 372") {
+    panic("a saved game's village isn't told of its harm")
+  }
 }
 
 // Bo plays for Işık.
@@ -170,6 +192,7 @@ fn check_games_before_gains() {
   server = start("before_gains", saved_before_gains)
   api = log_in()
   _ = check_unchanged(api, "granary")
+  check_two_raises(api)
   check_turkish_names(api, log_in("bo"))
   _ = exec.stop(server, :term, 10s)
 }
