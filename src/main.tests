@@ -955,6 +955,24 @@ test "the facilitator rehearses a flood, and a player tries a repair against it 
   })
 }
 
+test "a granary that comes down is told with the harvest that it gains" with scenarios {
+  with_server(() => {
+    ann = sign_up("ann")
+    river = one_reach(3_200, Village { ..upton, homes: 0, granary: :hill })
+    year = "{start_game_on(ann, river)}/years/1"
+    _ = ann.post("{year}/projects", proposal("Upton", "move_granary"))
+    (tried, sent) = (ann.get("{year}/preview?flood=1"), ann.post("{year}/flood", ""))
+    kill()
+    start([])
+    for reply in [tried, sent, ann.get("{year}/report")] {
+      expect reply.int_at("built.0.harvest_given_up") == -10
+      expect reply.text_at("who_paid.0")
+        == "Upton's granary move saved nobody anything this year. In flood losses, it cost Upton 2 "
+          + "sacks. The work took 20 days from Upton. Upton gained 10 sacks of harvest by it."
+    }
+  })
+}
+
 test "the facilitator may try any year's flood, and a player only those that have come"
     with scenarios {
   year = each(1, 3, 50)
