@@ -6,6 +6,29 @@ import ./game { Game }
 import ./model { Model, Year }
 import ./weather { Seed }
 
+// A project's text has to tell all that it changed, whether for better or worse.
+fn expect_told(text: Str, built: model.Built) {
+  for effect in built.spared + built.harmed {
+    change = (effect.losses_with - effect.losses_without).abs()
+    expect text.contains("{effect.village} {change.with_noun("sack", "sacks")}")
+  }
+
+  (village, sacks) =
+    (built.project.village, built.harvest_given_up.abs().with_noun("sack", "sacks"))
+  match built.harvest_given_up.sign() {
+    1 => expect text.ends_with(". {village} gave up {sacks} of its harvest for it.")
+    -1 => expect text.ends_with(". {village} gained {sacks} of harvest by it.")
+    else => expect not text.contains("harvest")
+  }
+}
+
+// Returns a reply's numbers, once its texts have been checked against them.
+fn numbers_in(reply: Str) -> Year {
+  (numbers, texts) = (json.decode<Year>(reply), json.decode<ReportView>(reply).who_paid)
+  for at, built in numbers.built { expect_told(texts[at], built) }
+  numbers
+}
+
 // Returns the reports, on which the two agreed.
 fn play_both(seed: Seed) -> List<Year> {
   var rng = random.new(seed), reports = List<Year>()
@@ -14,11 +37,11 @@ fn play_both(seed: Seed) -> List<Year> {
   for year in 1..=6 {
     for _ in 0..rng.below(24) { draw_move(edit rng, edit game, edit plain) }
     tried = weather.flood_of(seed, year + 1)
-    previewed = json.decode<Year>(json.encode(of_preview(year, game.preview(tried))))
+    previewed = numbers_in(json.encode(of_preview(year, game.preview(tried))))
     expect previewed == plain.preview(tried.strength_by_day.map(strength => Int(strength)))
 
     flood = weather.flood_of(seed, year).strength_by_day.map(strength => Int(strength))
-    reported = json.decode<Year>(json.encode(of(year, game.end_year())))
+    reported = numbers_in(json.encode(of(year, game.end_year())))
     expect reported == plain.end_year(flood)
     expect model.valley_of(game.river) == plain.valley and game.sacks == plain.sacks
     reports.push(reported)
