@@ -61,7 +61,8 @@ down for the village as a whole.
 - A home loses a sack for each 25 cm above 30 cm, up to 230 cm. A riverside granary loses 4 sacks for
   each home in more than 50 cm.
 - A wetland's or a granary's cost in harvest is reported apart from flood losses. It's negative for a
-  granary that comes back down.
+  granary that comes back down. The project's text ends with that cost or gain, except that a report
+  which was saved without the gain keeps its words.
 - Fields that became wetland have no crop to lose, and sacks that were spent on carrying can't drown.
   That counts in what the wetland or the granary move saved or cost.
 - A village's sacks can go below zero, and it plays on.

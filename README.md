@@ -42,6 +42,8 @@ post $game/years/1/flood '{}' | field who_paid
 
 Games are held in memory, and reports are read from the disk. An older build's reports are moved
 there at the first start, after which that build can't open the data, so back it up first.
+Likewise, a build whose reports told no gain of harvest can't open the data once this one has saved a
+report with a built project.
 
 ## Routes
 

@@ -23,6 +23,10 @@ pub data Finding {
   harmed: List<Effect>,
   spared: List<Effect>,
   harvest_given_up: Int,  // by its own village
+
+  // A report's sentences are made each time that it's read, and mustn't change. This is false in
+  // those that were saved before a gain of harvest was told.
+  tells_gain: Bool = false,
 }
 
 // One village's year.
@@ -170,6 +174,7 @@ fn examine(river: River, built: [Project], flood: Flood, run: Run, project: Proj
     harmed: effects.filter(effect => effect.losses_without < effect.losses_with),
     spared: effects.filter(effect => effect.losses_without > effect.losses_with),
     harvest_given_up: harvest_in(rerun, project.village) - harvest_in(run, project.village),
+    tells_gain: true,
   }
 }
 

@@ -53,6 +53,8 @@ pub fn who_paid(finding: Finding) -> Text {
   story += " The work took {listed(shifts)}."
   if finding.harvest_given_up > 0 {
     story += " {project.village} gave up {sacks(finding.harvest_given_up)} of its harvest for it."
+  } else if finding.harvest_given_up < 0 and finding.tells_gain {
+    story += " {project.village} gained {sacks(-finding.harvest_given_up)} of harvest by it."
   }
 
   story

@@ -23,7 +23,13 @@ data Project is Json { village: Text }
 data Refusal is Json { error: Text }
 data Losses { crops: Int }
 data VillageYear { name: Text, harvest: Int, losses: Losses }
-data Report is Json { strength_by_day: List<Int>, villages: List<VillageYear> }
+
+data Report is Json {
+  who_paid: List<Text>,
+  strength_by_day: List<Int>,
+  villages: List<VillageYear>,
+}
+
 data Listed { id: Text, title: Text }
 data GameList is Json { games: List<Listed> }
 data Share { village: Text, sacks: Int, this_year: Int }
@@ -161,6 +167,25 @@ fn check_reckonings() {
   _ = exec.stop(server, :term, 10s)
 }
 
+// The granary came down in year 1. Now it goes up, and comes down again.
+fn check_granary(api: web.Client) {
+  id = check_unchanged(api, "granary")
+  for year in 2..=3 {
+    move = `{"village":"Upton","work":"move_granary"}`
+    _ = api.post_json<Project>("/games/{id}/years/{year}/projects", move)
+    _ = api.post_json<Report>("/games/{id}/years/{year}/flood", `{}`)
+  }
+
+  told = api.get_json<Report>("/games/{id}/years/3/report").who_paid[0]
+  if not told.ends_with("Upton gained 10 sacks of harvest by it.") {
+    panic("a saved game's new report has the old words")
+  }
+
+  if api.get("/games/{id}/years/1/report").full_body() != old_reply("granary_report") {
+    panic("a report changed")
+  }
+}
+
 fn check_two_raises(api: web.Client) {
   id = id_of(api, "Two raises")
   _ = check_totals(api, id, 1, [(50, 247), (50, 247), (200, 172)])
@@ -191,7 +216,7 @@ fn check_turkish_names(ann: web.Client, bo: web.Client) {
 fn check_games_before_gains() {
   server = start("before_gains", saved_before_gains)
   api = log_in()
-  _ = check_unchanged(api, "granary")
+  check_granary(api)
   check_two_raises(api)
   check_turkish_names(api, log_in("bo"))
   _ = exec.stop(server, :term, 10s)
