@@ -304,6 +304,36 @@ test "a player decides for their own village, and no other" with scenarios {
   })
 }
 
+test "a player may type their village's accents either way" with scenarios {
+  (joined, apart) = ("B\u{e9}l\u{e9}", "Be\u{301}le\u{301}")
+  (name, typed) = each((joined, apart), (apart, joined))
+  with_server(() => {
+    (ann, bo, cy) = (sign_up("ann"), sign_up("bo"), sign_up("cy"))
+    game = start_game_on(ann, one_reach(4_000, Village { ..upton, name }))
+    projects = "{game}/years/1/projects"
+    expect bo.post("{game}/players", invite(ann, game, typed)).text_at("village") == name
+
+    raise = json.object().put("village", typed).put("work", "raise_bank").put("days", 10)
+    proposed = bo.post(projects, raise.finish())
+    expect proposed.status() == 201 and proposed.text_at("village") == name
+    offered = bo.post("{projects}/1/offers", offer(typed, 15))
+    expect offered.status() == 200
+    expect offered.json_at("days_given") == json.object().put(name, 15).finish()
+
+    _ = seat(ann, game, cy, "Ferry")
+    for (client, village, status, code) in [
+      (cy, name, 403, "not_your_village"),
+      (cy, typed, 403, "not_your_village"),
+      (bo, "Bele", 403, "not_your_village"),
+      (ann, "Bele", 400, "no_such_village"),
+      (ann, "b\u{e9}l\u{e9}", 400, "no_such_village"),
+    ] {
+      refused = client.post(projects, proposal(village, "repair_bank"))
+      expect refused.status() == status and refused.text_at("error") == code
+    }
+  })
+}
+
 test "only the facilitator invites players, and one who leaves sees no more" with scenarios {
   with_server(() => {
     (ann, bo, cy) = (sign_up("ann"), sign_up("bo"), sign_up("cy"))
