@@ -1,6 +1,8 @@
 // These tests run the real server on a simulated network, disk and clock.
 import json { Json }
+import random
 import tasks
+import unicode
 import server/access_test { Customer }
 import server/request_search
 import server/scenarios { TestClient, anonymous, as_user, becomes_true, day, kill, start, wait }
@@ -330,6 +332,70 @@ test "a player may type their village's accents either way" with scenarios {
     ] {
       refused = client.post(projects, proposal(village, "repair_bank"))
       expect refused.status() == status and refused.text_at("error") == code
+    }
+  })
+}
+
+// Some letters, each with ways to type it. The last has two accents, which can come in any order.
+const typings: List<List<Text>> = [
+  ["b"],
+  ["\u{e9}", "e\u{301}"],
+  ["\u{c5}", "A\u{30a}"],
+  ["\u{130}", "I\u{307}"],
+  ["\u{439}", "\u{438}\u{306}"],
+  ["\u{1ec7}", "\u{1eb9}\u{302}", "\u{ea}\u{323}", "e\u{323}\u{302}", "e\u{302}\u{323}"],
+]
+
+fn type_out(edit rng: random.Rng, letters: [List<Text>]) -> Text {
+  var name = ""
+  for ways in letters { name += ways[rng.below(ways.size)] }
+  name
+}
+
+test "every route that takes a village's name knows it, however its accents are typed" (
+  seed: weather.Seed,
+) with scenarios {
+  set_time_limit(2m)
+  with_server(() => {
+    var rng = random.new(seed)
+    letters = List.filled_by(1 + rng.below(12), _ => typings[rng.below(typings.size)])
+    name = type_out(edit rng, letters)
+    (ann, bo) = (sign_up("ann"), sign_up("bo"))
+    game = start_game_on(ann, one_reach(4_000, upton, Village { ..ferry, name }))
+    projects = "{game}/years/1/projects"
+    _ = seat(ann, game, bo, type_out(edit rng, letters))
+    for (client, work) in [(bo, "raise_bank"), (ann, "repair_bank")] {
+      proposed = client.post(projects, proposal(type_out(edit rng, letters), work))
+      expect proposed.text_at("village") == name
+      offered = client.post("{projects}/1/offers", offer(type_out(edit rng, letters), 3))
+      expect offered.json_at("days_given") == json.object().put(name, 3).finish()
+    }
+
+    expect bo.get(game).text_at("your_village") == name
+
+    // Case and the accents themselves still count.
+    typed = type_out(edit rng, letters)
+    for other in [unicode.upper(typed), unicode.lower(typed), "{typed}\u{300}"] {
+      if other == typed { continue }
+      for (path, body) in [
+        (copy projects, proposal(other, "move_granary")),
+        ("{projects}/1/offers", offer(other, 1)),
+        ("{game}/invitations", json.object().put("village", other).finish()),
+      ] {
+        expect ann.post(path, body).text_at("error") == "no_such_village"
+        expect bo.post(path, body).status() == 403
+      }
+    }
+  })
+}
+
+test "a name has at most 40 characters as it's typed" with scenarios {
+  with_server(() => {
+    ann = sign_up("ann")
+    game = start_game_on(ann, one_reach(4_000, Village { ..upton, name: "\u{e9}".repeat(39) }))
+    for (apart, status) in [(1, 201), (2, 400)] {
+      typed = "e\u{301}".repeat(apart) + "\u{e9}".repeat(39 - apart)
+      expect ann.post("{game}/years/1/projects", proposal(typed, "raise_bank")).status() == status
     }
   })
 }
