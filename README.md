@@ -174,6 +174,10 @@ unit of water covers one field one centimeter deep. These are the defaults:
 Each village needs a name of its own, but names that only look alike aren't refused. So a name can be
 invisible, or differ from another by one invisible character. The facilitator chooses them all.
 
+In a proposal, an offer or an invitation, an accent may be typed as part of its letter or as a separate
+mark, and replies spell the name as the game does. Case and the accents themselves must match, and a
+name has at most 40 characters as it's typed.
+
 | `work` | Days | What it does |
 |-|-|-|
 | `raise_bank` | 10 + height / 10 | Adds 30 cm. The water that it keeps out goes across the river and downstream |

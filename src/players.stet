@@ -36,8 +36,10 @@ fn invite(caller: SignedIn<Text>, request: Request, id: Str, new: NewInvitation)
   code = codec.hex(Random.bytes(16))
   database.write(request, caller, (state, tx) => {
     viewer = access.writer_for(state, tx, id)
-    viewer.invite(edit state, code, new.village)
-    if not viewer.game(state).river.villages().any(village => village.name == new.village) {
+    river = viewer.game(state).river
+    name = river.spelling_of(new.village)
+    viewer.invite(edit state, code, name)
+    if not river.villages().any(village => village.name == name) {
       fail error.bad_request("No village has that name.", code: "no_such_village")
     }
 

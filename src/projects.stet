@@ -77,13 +77,15 @@ pub fn play(edit game: Game, viewer: Viewer, year: Int, move: Move) -> Response 
 fn make_move(edit game: Game, viewer: Viewer, move: Move) -> Response {
   match move {
     :propose(new) => {
-      viewer.permit_deciding_for(new.village)
-      number = game.propose(new.village, new.work, new.days)
+      village = game.river.spelling_of(new.village)
+      viewer.permit_deciding_for(village)
+      number = game.propose(village, new.work, new.days)
       Created(views.of_project(game.plan.project(number))).respond()
     }
     :offer(number, new) => {
-      viewer.permit_deciding_for(new.village)
-      game.offer(number, new.village, new.days)
+      village = game.river.spelling_of(new.village)
+      viewer.permit_deciding_for(village)
+      game.offer(number, village, new.days)
       http.json_of(200, views.of_project(game.plan.project(number)))
     }
     :cancel(number) => {

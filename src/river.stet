@@ -50,6 +50,14 @@ pub River is Json
 
 pub fn River.villages(self) -> List<Village> { @reaches.flat_map(reach => reach.villages) }
 
+// Returns a village's name as this river spells it, however its accents were typed. A name that's
+// no village's is returned as it is, for the caller to refuse.
+pub fn River.spelling_of(self, typed: Name) -> Name {
+  wanted = unicode.nfc(typed)
+  villages = @villages()
+  villages.first_where(village => unicode.nfc(village.name) == wanted)?.name else typed
+}
+
 // Returns this river with these villages in the places of its own, from upstream to downstream.
 pub fn River.with_villages(self, villages: [Village]) -> River {
   claim result.has_course_of(self)
