@@ -37,6 +37,22 @@ test "a facilitator's river is kept, with its defaults filled in" with scenarios
   })
 }
 
+test "a new game's names can't differ only in which I they have" with scenarios {
+  with_server(() => {
+    ann = sign_up("ann")
+    for (left, right) in [("Işık", "IŞIK"), ("İpek", "ipek"), ("Kır", "Kir")] {
+      refused = ann.post("/games", new_game.replace("Upton", left).replace("Ferry", right))
+      expect refused.status() == 400 and refused.text_at("error") == "repeated_name"
+    }
+
+    expect ann.get("/games").int_at("games.size") == 0
+    for (left, right) in [("Işık", "Isık"), ("Bélé", "Bele")] {
+      body = new_game.replace("Upton", left).replace("Ferry", right)
+      expect ann.post("/games", body).status() == 201
+    }
+  })
+}
+
 fn titled(title: Str) -> Text { new_game.replace(`"Workshop"`, json.quote(title)) }
 
 test "a title can't have control characters, but may have spaces at its ends" with scenarios {
