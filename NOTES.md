@@ -132,6 +132,8 @@ would be, and in the same way.
 - A game that was saved with such a character keeps its title, and plays on.
 - Two villages' names can't differ only in case, or in how an accent was typed. Names that only look
   alike are allowed, since the facilitator chooses them all.
+- In that check, I, ı, İ and i are one letter, even with an accent, or with the dot typed as a separate
+  mark. A game that was saved with such a pair plays on, and they stay two villages.
 
 **Sizes**
 - A game lasts up to 50 years, and has up to 12 reaches, at least two villages with different names,

@@ -173,6 +173,9 @@ unit of water covers one field one centimeter deep. These are the defaults:
 
 Each village needs a name of its own, but names that only look alike aren't refused. So a name can be
 invisible, or differ from another by one invisible character. The facilitator chooses them all.
+Two names can't differ only in case. A name doesn't say what language it's in, so when a new game's names
+are compared, I, ı, İ and i count as one letter. That refuses `Kır` beside `Kir`, though they're different
+words in Turkish.
 
 In a proposal, an offer or an invitation, an accent may be typed as part of its letter or as a separate
 mark, and replies spell the name as the game does. Case and the accents themselves must match, and a

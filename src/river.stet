@@ -90,9 +90,28 @@ pub type Flaw = too_long | too_few_villages | repeated_name | no_water
 // Returns why a game can't be played on this river, or none if it can.
 pub fn River.flaw(self) -> Flaw? {
   if @reaches.size > 12 { return :too_long }
-  names = @villages().map(village => unicode.name_key(village.name))
+  names = @villages().map(village => name_key(village.name))
   if names.size < 2 { return :too_few_villages }
   if Set.of(names).size < names.size { return :repeated_name }
   if @reaches.all(reach => reach.inflow == 0) { return :no_water }
   none
+}
+
+const dot_above = '\u{307}'
+
+// Like `unicode.name_key`, but I, ı, İ and i are one letter. That turns İ into i and a dot above.
+fn name_key(name: Str) -> Text {
+  var key = ""
+  for c in unicode.nfd(unicode.name_key(name)).replace("ı", "i").chars {
+    if not (c == dot_above and would_dot_an_i(key)) { key.push_char(c) }
+  }
+
+  key
+}
+
+// Whether a dot after this text is the same as one straight after its last i. An accent below the
+// letter can come between them.
+fn would_dot_an_i(text: Str) -> Bool {
+  between = text.cut_last('i').1 else return false
+  unicode.nfd("{between}{dot_above}") == unicode.nfd("{dot_above}{between}")
 }
