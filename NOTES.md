@@ -1,10 +1,7 @@
 # Notes
 
 ## Open questions about the spec
-- **May a player preview a flood that hasn't come yet?** The ticket on previews lets everyone in a game
-  ask for any year's flood, but that would show players the floods to come, against rule 7. We keep the
-  rule, so only the facilitator may try this year's flood or a later one. If players should too, rule 7
-  has to go.
+None.
 
 ## Rules that must always hold
 1. Every unit of water that enters the valley is stored, soaked up or passed downstream.

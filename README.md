@@ -99,6 +99,9 @@ year from 1 to 50. **A player may choose only a flood that has already come,** a
 `not_the_facilitator` for this year's or a later one. The facilitator may rehearse them all, so
 should keep those previews off a screen that players share.
 
+**The average flood is on the mild side.** It peaks at 100%, and real ones at 70% to 150%, so a plan that
+keeps a village dry in that preview may not when the flood comes.
+
 ## The reckoning
 
 A report speaks of a work only in the year that it's built, but a higher bank pushes water at its
