@@ -224,11 +224,13 @@ The rules on water and blame hold for a preview under any flood. Asking for one 
 **Reckonings.** A village's `raised_by` and `lowered_by` name just the villages whose lasting works,
 going by their replays, raised or lowered its losses in some year. Each entry's `sacks` is the exact
 sum of those years, and `this_year` is the last year's part. Nobody is blamed for more than the village
-really lost. Asking for a reckoning saves nothing.
+really lost. `lost` is the exact sum of its real years' losses, and `lost_with_no_lasting_works` of those
+in the replay that leaves out everyone's. Asking for a reckoning saves nothing.
 
 That the replays themselves are right is only tested, apart from one step: each year builds all that
-was really built, up to 20 m, except the replayed village's lasting works. Also only tested:
-`helped_by`, that a list names nobody twice, and that nothing done later changes a reckoning.
+was really built, up to 20 m, except the replayed village's lasting works, or everyone's. Also only
+tested: `helped_by`, that a list names nobody twice, that a `story` gives the two totals when they
+differ, and that nothing done later changes a reckoning.
 
 **Crops.** A flood never takes more of a village's crop than the `harvest` in that year's report, and
 a meter of water takes all of it. A report that an older build saved may show a larger loss.
@@ -241,7 +243,9 @@ when it can't be done.
 projects and that year's flood, just as it was worked out. Each village then gains its harvest less its
 losses, keeps its works and what's left of its bank, and gains a year's wear, up to 5. A game starts
 fresh, and its river and sacks change at no other time. A report is saved at no other time, and is
-never edited. Only tested: the shape of a seed's floods.
+never edited. A year ends only after its request has passed the check of its body and query. Only
+tested: which bodies and queries pass, that a saved report keeps its words, and the shape of a seed's
+floods.
 
 **People.** Only a game's facilitator and players can change it, or read it, its reports or its list of
 players. A player changes only their own village's projects, and the days that it gives. Only the
@@ -249,6 +253,7 @@ facilitator invites players, and taking a seat uses up an invitation to that vil
 - That taking a seat needs the invitation's code.
 - That removing a player ends their seat, and that they can't fetch an old reply again.
 - That an outsider can't tell that a game exists.
+- Which village a typed name means, and which names count as the same.
 
 **The seed.** A game's seed never changes. A player would get the same answer under any other seed when
 they read the game, list their games, ask for a preview, propose, offer or cancel, even if it's a
@@ -274,5 +279,5 @@ replies as four people make drawn moves between crashes. Other tests show that a
 through races, crashes and disk faults. A script plays the largest game on the built server, and
 checks that each year's preview comes within a second, that its reckoning comes within two, and that
 moves go on while 24 people ask for that. It then fills an account's quotas and deletes it, all in
-96 MB of memory. Another opens games that older builds saved, checks that two of them and their reports
-read the same, previews one and plays it on, and checks the reckonings of two more.
+96 MB of memory. Another opens games that older builds saved. It checks that three of them and their
+reports read the same, previews one, plays three on, and checks the reckonings of three.
