@@ -1490,8 +1490,9 @@ test "nobody else can tell that Ann has a game" with scenarios {
     secret =
       worlds.secretly(owner: ann, outsiders: [bo, anonymous()], () => ann.post("/games", new_game))
 
-    project = "/games/{secret.text_at("id")}/years/1/projects/1"
-    _ = (bo.post("{project}/offers", offer("Ferry", 1)), bo.delete(project))
+    year = "/games/{secret.text_at("id")}/years/1"
+    _ = (bo.post("{year}/projects/1/offers", offer("Ferry", 1)), bo.delete("{year}/projects/1"))
+    _ = bo.post("{year}/flood", "")
   })
 }
 
