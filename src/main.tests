@@ -9,7 +9,7 @@ import server/scenarios { TestClient, anonymous, as_user, becomes_true, day, kil
 import server/two_worlds
 import ./model { Labor, Model, Part, Tallies, Tally, Totals }
 import ./river { Reach, River, Village }
-import ./samples { ferry, one_reach, upton }
+import ./samples { ferry, four_villages, one_reach, river_json, upton }
 import ./works { Work }
 
 fn with_server(scenario: fn()) { scenarios.run(main, scenario) }
@@ -23,16 +23,43 @@ fn log_in(name: Str) -> TestClient {
     .with_login(anonymous().post("/login", "name={name}&password={name}+password", :form))
 }
 
-const new_game = "\{\"title\":\"Workshop\",\"seed\":7,\"river\":{samples.river_json}}"
+// The body that starts a game. `river` and `key` are JSON, and are sent just as they're written, so
+// that a test can send a bad one.
+fn new_game(
+  title: Str = "Workshop",
+  seed: weather.Seed? = 7,
+  river: Str = river_json(),
+  key: Str? = none,
+) -> Text {
+  var fields = "\"title\":{json.quote(title)}"
+  if seed is some(number) { fields += ",\"seed\":{number}" }
+  if key is some(sent) { fields += ",\"key\":{sent}" }
+  "\{{fields},\"river\":{river}}"
+}
+
+fn path_of(started: scenarios.Reply) -> Text { "/games/{started.text_at("id")}" }
+
+// Starts a game with seed 7, and returns its path.
+fn start_game(facilitator: TestClient, river: River = four_villages()) -> Text {
+  path_of(facilitator.post("/games", new_game(river: json.encode(river))))
+}
 
 test "a facilitator's river is kept, with its defaults filled in" with scenarios {
   with_server(() => {
     ann = sign_up("ann")
-    game = ann.get("/games/{ann.post("/games", new_game).text_at("id")}")
+    game = ann.get(path_of(ann.post("/games", new_game())))
     expect game.text_at("river.reaches.1.villages.0.name") == "Lowfield"
     expect game.int_at("river.reaches.1.villages.0.bank_height") == 150
+    expect game.json_at("river") == json.encode(four_villages())
 
-    refused = ann.post("/games", new_game.replace("Ferry", "Upton"))
+    bare = `
+      {"reaches":[{"inflow":4000,
+        "villages":[{"name":"Upton","side":"left"},{"name":"Ferry","side":"right"}]}]}
+      `
+
+    expect ann.post("/games", new_game(river: bare)).int_at("river.reaches.0.width") == 20
+
+    refused = ann.post("/games", new_game(river: river_json("Upton", "Upton")))
     expect refused.status() == 400 and refused.contains("repeated_name")
   })
 }
@@ -41,30 +68,27 @@ test "a new game's names can't differ only in which I they have" with scenarios 
   with_server(() => {
     ann = sign_up("ann")
     for (left, right) in [("Işık", "IŞIK"), ("İpek", "ipek"), ("Kır", "Kir")] {
-      refused = ann.post("/games", new_game.replace("Upton", left).replace("Ferry", right))
+      refused = ann.post("/games", new_game(river: river_json(left, right)))
       expect refused.status() == 400 and refused.text_at("error") == "repeated_name"
     }
 
     expect ann.get("/games").int_at("games.size") == 0
     for (left, right) in [("Işık", "Isık"), ("Bélé", "Bele")] {
-      body = new_game.replace("Upton", left).replace("Ferry", right)
-      expect ann.post("/games", body).status() == 201
+      expect ann.post("/games", new_game(river: river_json(left, right))).status() == 201
     }
   })
 }
-
-fn titled(title: Str) -> Text { new_game.replace(`"Workshop"`, json.quote(title)) }
 
 test "a title can't have control characters, but may have spaces at its ends" with scenarios {
   with_server(() => {
     ann = sign_up("ann")
     for title in ["\u{1b}[2J\n", "a\u{0}b", "\u{202e}abc", "", "a".repeat(101)] {
-      refused = ann.post("/games", titled(title))
+      refused = ann.post("/games", new_game(title))
       expect refused.status() == 400 and refused.text_at("field") == "title"
     }
 
     expect ann.get("/games").int_at("games.size") == 0
-    expect ann.post("/games", titled(" Atelier de l'été ")).status() == 201
+    expect ann.post("/games", new_game(title: " Atelier de l'été ")).status() == 201
     expect ann.get("/games").text_at("games.0.title") == " Atelier de l'été "
   })
 }
@@ -79,10 +103,10 @@ test "a title refuses the characters that a village's name does, and no others" 
   with_server(() => {
     ann = sign_up("ann")
     for c in [Char.of(u32(offset)), Char.of(u32(0x2000 + offset)), other].filter_map(each => each) {
-      as_name = ann.post("/games", new_game.replace(`"Ferry"`, json.quote("a{c}b")))
+      as_name = ann.post("/games", new_game(river: river_json("Upton", "a{c}b")))
       expect as_name.status() == if c.is_unsafe_to_print() { 400 } else { 201 }
       for title in ["{c}b", "a{c}b", "a{c}"] {
-        expect ann.post("/games", titled(title)).status() == as_name.status()
+        expect ann.post("/games", new_game(title)).status() == as_name.status()
       }
     }
   })
@@ -91,31 +115,29 @@ test "a title refuses the characters that a village's name does, and no others" 
 test "a game is started once for each idempotency key, even across a crash" with scenarios {
   with_server(() => {
     ann = sign_up("ann").with_header("idempotency-key", "k")
-    first = ann.post("/games", new_game)
+    first = ann.post("/games", new_game())
     expect first.status() == 201
 
     kill()
     start([])
-    expect ann.post("/games", new_game).text_at("id") == first.text_at("id")
+    expect ann.post("/games", new_game()).text_at("id") == first.text_at("id")
   })
 }
 
-const key = "both-banks-of-the-river"
+const right_key = "both-banks-of-the-river"
 
 fn with_keyed_server(scenario: fn()) {
-  scenarios.run(main, settings: ["FACILITATOR_KEY={key}"], scenario)
+  scenarios.run(main, settings: ["FACILITATOR_KEY={right_key}"], scenario)
 }
 
-fn with_json_key(sent: Str) -> Text { new_game.replace(`"seed":7`, "\"seed\":7,\"key\":{sent}") }
-
-fn with_key(sent: Str) -> Text { with_json_key(json.quote(sent)) }
+fn with_key(sent: Str) -> Text { new_game(key: json.quote(sent)) }
 
 const not_text: List<Text> = [
   "null",
   "7",
   "true",
-  "[\"{key}\"]",
-  "\{\"key\":\"{key}\"}",
+  "[\"{right_key}\"]",
+  "\{\"key\":\"{right_key}\"}",
   `"\ud800"`,
 ]
 
@@ -125,15 +147,15 @@ test "while a key is set, only exactly that text starts a game" with scenarios {
     near_misses: List<Text> = [
       "",
       "both-banks-of-the-rive",
-      "{key}s",
-      " {key}",
-      "{key}\n",
-      "{key}\u{0}",
-      key.upper_ascii(),
+      "{right_key}s",
+      " {right_key}",
+      "{right_key}\n",
+      "{right_key}\u{0}",
+      right_key.upper_ascii(),
     ]
 
-    bodies: List<Text> = [new_game]
-    for body in bodies + near_misses.map(with_key) + not_text.map(with_json_key) {
+    bodies: List<Text> = [new_game()]
+    for body in bodies + near_misses.map(with_key) + not_text.map(sent => new_game(key: sent)) {
       refused = ann.post("/games", body)
       expect refused.status() == 403 and refused.text_at("error") == "not_approved"
       expect refused.text_at("message").contains("Ask whoever runs the server.")
@@ -141,11 +163,11 @@ test "while a key is set, only exactly that text starts a game" with scenarios {
 
     expect ann.get("/games").int_at("games.size") == 0
     expect scenarios.count_writes_containing("Workshop") == 0
-    expect ann.post("/games", with_key(key)).status() == 201
+    expect ann.post("/games", with_key(right_key)).status() == 201
     expect scenarios.count_writes_containing("Workshop") > 0
 
     // Having sent it once isn't enough.
-    expect ann.post("/games", new_game).status() == 403
+    expect ann.post("/games", new_game()).status() == 403
   })
 }
 
@@ -153,7 +175,7 @@ test "one member's key lets in nobody who calls at the same time" with scenarios
   with_keyed_server(() => {
     (ann, eve) = (sign_up("ann"), sign_up("eve"))
     replies = simulate(only: [], () => {
-      tasks.all(() => ann.post("/games", with_key(key)), () => eve.post("/games", new_game))
+      tasks.all(() => ann.post("/games", with_key(right_key)), () => eve.post("/games", new_game()))
     })
 
     expect replies.0.status() == 201 and replies.1.status() == 403
@@ -164,16 +186,18 @@ test "one member's key lets in nobody who calls at the same time" with scenarios
 test "a game that has started needs no key, even after the key changes" with scenarios {
   with_keyed_server(() => {
     ann = sign_up("ann")
-    starting = ann.with_header("idempotency-key", "k").new_request("POST", "/games", with_key(key))
-    id = starting.send().text_at("id")
-    expect starting.send().text_at("id") == id
+    starting =
+      ann.with_header("idempotency-key", "k").new_request("POST", "/games", with_key(right_key))
+    game = path_of(starting.send())
+    expect path_of(starting.send()) == game
 
     start(["FACILITATOR_KEY=another-key-altogether"])
-    (game, bo) = ("/games/{id}", sign_up("bo"))
+    bo = sign_up("bo")
     _ = seat(ann, game, bo, "Upton")
     expect bo.post("{game}/years/1/projects", proposal("Upton", "raise_bank")).status() == 201
     expect ann.post("{game}/years/1/flood", "").status() == 201
-    expect ann.post("/games", with_key(key)).status() == 403 and starting.send().status() == 403
+    expect ann.post("/games", with_key(right_key)).status() == 403
+      and starting.send().status() == 403
     expect ann.delete(game).status() == 204 and ann.get("/games").int_at("games.size") == 0
     expect bo.post("/games", with_key("another-key-altogether")).status() == 201
   })
@@ -183,24 +207,24 @@ test "the key is in no reply, log or saved data" with scenarios {
   with_keyed_server(() => {
     ann = sign_up("ann")
     for at, (body, status) in [
-      (with_key(key), 201),
-      (with_key("{key}!"), 403),
-      (with_json_key("[\"{key}\"]"), 403),
-      (with_json_key(key), 400),
-      (with_key(key).replace(`"key"`, `"kye"`), 400),
-      (with_key(key).replace("Workshop", ""), 400),
-      (with_key(key).replace("Ferry", "Upton"), 400),
+      (with_key(right_key), 201),
+      (with_key("{right_key}!"), 403),
+      (new_game(key: "[\"{right_key}\"]"), 403),
+      (new_game(key: right_key), 400),
+      (with_key(right_key).replace(`"key"`, `"kye"`), 400),
+      (new_game(title: "", key: json.quote(right_key)), 400),
+      (new_game(river: river_json("Upton", "Upton"), key: json.quote(right_key)), 400),
     ] {
       for _ in 0..2 {
         reply = ann.with_header("idempotency-key", "{at}").post("/games", body)
-        expect reply.status() == status and not reply.contains(key)
+        expect reply.status() == status and not reply.contains(right_key)
       }
     }
 
-    expect not ann.get("/games/{ann.get("/games").text_at("games.0.id")}").contains(key)
+    expect not ann.get("/games/{ann.get("/games").text_at("games.0.id")}").contains(right_key)
     scenarios.send_sigterm()
-    expect scenarios.count_writes_containing(key) == 0
-    expect scenarios.Checkpoint {}.places_reached(key).is_empty()
+    expect scenarios.count_writes_containing(right_key) == 0
+    expect scenarios.Checkpoint {}.places_reached(right_key).is_empty()
     expect scenarios.Checkpoint {}.was_logged("POST /games")
   })
 }
@@ -223,15 +247,11 @@ test "a key of under 16 characters stops the server before it touches its data" 
 test "with no key set, anyone starts games, whatever key they send" with scenarios {
   with_server(() => {
     ann = sign_up("ann")
-    for body in [copy new_game, with_key(""), with_key(key)] + not_text.map(with_json_key) {
+    for body in [new_game(), with_key(""), with_key(right_key)]
+        + not_text.map(sent => new_game(key: sent)) {
       expect ann.post("/games", body).status() == 201
     }
   })
-}
-
-// Returns the new game's path.
-fn start_game(facilitator: TestClient) -> Text {
-  "/games/{facilitator.post("/games", new_game).text_at("id")}"
 }
 
 fn proposal(village: Str, work: Str) -> Text {
@@ -327,7 +347,7 @@ test "a player may type their village's accents either way" with scenarios {
   (name, typed) = each((joined, apart), (apart, joined))
   with_server(() => {
     (ann, bo, cy) = (sign_up("ann"), sign_up("bo"), sign_up("cy"))
-    game = start_game_on(ann, one_reach(4_000, Village { ..upton, name }))
+    game = start_game(ann, one_reach(4_000, Village { ..upton, name }))
     projects = "{game}/years/1/projects"
     expect bo.post("{game}/players", invite(ann, game, typed)).text_at("village") == name
 
@@ -377,7 +397,7 @@ test "every route that takes a village's name knows it, however its accents are 
     letters = List.filled_by(1 + rng.below(12), _ => typings[rng.below(typings.size)])
     name = type_out(edit rng, letters)
     (ann, bo) = (sign_up("ann"), sign_up("bo"))
-    game = start_game_on(ann, one_reach(4_000, upton, Village { ..ferry, name }))
+    game = start_game(ann, one_reach(4_000, upton, Village { ..ferry, name }))
     projects = "{game}/years/1/projects"
     _ = seat(ann, game, bo, type_out(edit rng, letters))
     for (client, work) in [(bo, "raise_bank"), (ann, "repair_bank")] {
@@ -408,7 +428,7 @@ test "every route that takes a village's name knows it, however its accents are 
 test "a name has at most 40 characters as it's typed" with scenarios {
   with_server(() => {
     ann = sign_up("ann")
-    game = start_game_on(ann, one_reach(4_000, Village { ..upton, name: "\u{e9}".repeat(39) }))
+    game = start_game(ann, one_reach(4_000, Village { ..upton, name: "\u{e9}".repeat(39) }))
     for (apart, status) in [(1, 201), (2, 400)] {
       typed = "e\u{301}".repeat(apart) + "\u{e9}".repeat(39 - apart)
       expect ann.post("{game}/years/1/projects", proposal(typed, "raise_bank")).status() == status
@@ -623,18 +643,17 @@ test "a flood that asks for something else gets 400 before any other refusal, or
   })
 }
 
+// A narrow reach, where a small Upton has no bank, so that the numbers are easy to follow.
+fn small_river(granary: river.GranarySite) -> River {
+  small = Village { ..upton, fields: 10, homes: 25, bank_height: 0, granary }
+  River { reaches: [Reach { width: 10, inflow: 1_000, villages: [small, ferry] }] }
+}
+
 test "a report that was worked out by hand" with scenarios {
   with_server(() => {
     ann = sign_up("ann")
-    by_hand = `
-      {"title":"By hand","seed":7,"river":{"reaches":[{"width":10,"inflow":1000,"villages":[
-        {"name":"Upton","side":"left","fields":10,"homes":25,"bank_height":0},
-        {"name":"Ferry","side":"right"}
-      ]}]}}
-      `
-
-    id = ann.post("/games", by_hand).text_at("id")
-    year = "/games/{id}/years/1"
+    game = start_game(ann, small_river(granary: :riverside))
+    year = "{game}/years/1"
     _ = ann.post("{year}/projects", proposal("Upton", "move_granary"))
     _ = ann.post("{year}/projects", `{"village":"Ferry","work":"repair_bank","days":3}`)
     report = ann.post("{year}/flood", "")
@@ -650,52 +669,40 @@ test "a report that was worked out by hand" with scenarios {
     expect report.json_at("lapsed")
       == `[{"number":2,"village":"Ferry","work":"repair_bank","days_needed":10,"days_short":7,`
         + `"days_given":{"Ferry":3}}]`
-    expect ann.get("/games/{id}").int_at("villages.0.sacks") == 95 - 88 - 63
+    expect ann.get(game).int_at("villages.0.sacks") == 95 - 88 - 63
   })
-}
-
-// Plays a year on a river of one reach, and returns the report and the game as it then stands.
-fn first_year(reach: Str, upton_builds: Work? = none) -> (scenarios.Reply, scenarios.Reply) {
-  ann = sign_up("ann")
-  body = new_game.replace(samples.river_json, "\{\"reaches\":[{reach}]}")
-  game = "/games/{ann.post("/games", body).text_at("id")}"
-  if upton_builds is some(work) {
-    expect ann.post("{game}/years/1/projects", proposal("Upton", work.name)).status() == 201
-  }
-
-  (ann.post("{game}/years/1/flood", ""), ann.get(game))
 }
 
 test "a village whose whole crop drowns ends on nothing, wherever its granary is" with scenarios {
   with_server(() => {
-    (report, game) = first_year(`
-      {"inflow":4000,"villages":[
-        {"name":"Upton","side":"left","homes":0,"bank_height":0,"granary":"hill"},
-        {"name":"Ferry","side":"right","homes":0,"bank_height":0}
-      ]}
-      `)
+    ann = sign_up("ann")
+    game = start_game(
+      ann,
+      one_reach(
+        4_000,
+        Village { ..upton, homes: 0, bank_height: 0, granary: :hill },
+        Village { ..ferry, homes: 0, bank_height: 0 },
+      ),
+    )
 
+    report = ann.post("{game}/years/1/flood", "")
     for at, harvest in [190, 200] {
       expect report.int_at("villages.{at}.deepest") == 160
       for field in ["harvest", "losses.crops", "lost"] {
         expect report.int_at("villages.{at}.{field}") == harvest
       }
 
-      expect game.int_at("villages.{at}.sacks") == 0
+      expect ann.get(game).int_at("villages.{at}.sacks") == 0
     }
   })
 }
 
 test "a granary that comes down is blamed for the larger harvest's losses too" with scenarios {
   with_server(() => {
-    reach = `
-      {"width":10,"inflow":1000,"villages":[
-        {"name":"Upton","side":"left","fields":10,"homes":25,"bank_height":0,"granary":"hill"},
-        {"name":"Ferry","side":"right"}
-      ]}
-      `
-
-    (report, _) = first_year(reach, upton_builds: :move_granary)
+    ann = sign_up("ann")
+    game = start_game(ann, small_river(granary: :hill))
+    expect ann.post("{game}/years/1/projects", proposal("Upton", "move_granary")).status() == 201
+    report = ann.post("{game}/years/1/flood", "")
     expect report.int_at("villages.0.harvest") == 100
     expect report.json_at("villages.0.losses") == `{"crops":93,"homes":63,"granary":100}`
     expect report.int_at("villages.0.lost_with_no_new_works") == 151
@@ -706,14 +713,10 @@ test "a granary that comes down is blamed for the larger harvest's losses too" w
 
 test "a rerun counts a neighbor's crop from its harvest too" with scenarios {
   with_server(() => {
-    reach = `
-      {"inflow":4000,"villages":[
-        {"name":"Upton","side":"left"},
-        {"name":"Ferry","side":"right","granary":"hill"}
-      ]}
-      `
-
-    (report, _) = first_year(reach, upton_builds: :raise_bank)
+    ann = sign_up("ann")
+    game = start_game(ann, one_reach(4_000, upton, Village { ..ferry, granary: :hill }))
+    expect ann.post("{game}/years/1/projects", proposal("Upton", "raise_bank")).status() == 201
+    report = ann.post("{game}/years/1/flood", "")
     expect report.int_at("villages.1.deepest") == 79 and report.int_at("villages.1.harvest") == 190
     expect report.json_at("villages.1.losses") == `{"crops":150,"homes":58,"granary":0}`
     expect report.int_at("built.0.harmed.0.losses_without") == 121
@@ -739,11 +742,6 @@ fn play(ann: TestClient, game: Str, years: Int, jobs: [Job]) {
 
     expect ann.post("{game}/years/{year}/flood", "").status() == 201
   }
-}
-
-fn start_game_on(ann: TestClient, river: River) -> Text {
-  body = new_game.replace(samples.river_json, json.encode(river))
-  "/games/{ann.post("/games", body).text_at("id")}"
 }
 
 fn tallies(ann: TestClient, game: Str, year: Int) -> List<Tally> {
@@ -818,7 +816,7 @@ test "a higher bank goes on costing the neighbors, and nobody is blamed for a re
 test "a break that a neighbor's work caused goes on counting" with scenarios {
   with_server(() => {
     ann = sign_up("ann")
-    game = start_game_on(
+    game = start_game(
       ann,
       one_reach(
         2_200,
@@ -844,7 +842,7 @@ test "a granary that came back down counts only for its years on the hill" with 
     ann = sign_up("ann")
     river =
       one_reach(1_500, Village { ..upton, bank_height: 0 }, Village { ..ferry, bank_height: 0 })
-    game = start_game_on(ann, river)
+    game = start_game(ann, river)
     play(ann, game, 4, [1, 3].map(year => Job { year, village: "Upton", work: :move_granary }))
     for (year, this_year) in [(2, 5), (3, 0), (4, 0)] {
       expect tallies(ann, game, year) == [
@@ -865,7 +863,7 @@ test "a wetland is thanked every year, and a project that lapsed counts for noth
     with scenarios {
   with_server(() => {
     ann = sign_up("ann")
-    game = start_game_on(ann, one_reach(4_000))
+    game = start_game(ann, one_reach(4_000))
     _ = ann.post("{game}/years/1/projects", `{"village":"Ferry","work":"raise_bank","days":10}`)
     expect ann.post("{game}/years/1/projects/1/offers", offer("Upton", 4)).status() == 200
     play(ann, game, 2, [
@@ -886,7 +884,7 @@ test "good years never cancel bad ones" with scenarios {
   with_server(() => {
     ann = sign_up("ann")
     river = one_reach(3_000, Village { ..upton, bank_wear: 0 }, Village { ..ferry, bank_wear: 0 })
-    game = start_game_on(ann, river)
+    game = start_game(ann, river)
     play(ann, game, 3, [
       Job { year: 1, village: "Upton", work: :set_aside_wetland },
       Job { year: 2, village: "Upton", work: :raise_bank },
@@ -904,7 +902,7 @@ fn play_two_raises(ann: TestClient) -> Text {
   lowfield = Village { name: "Lowfield", side: :left, bank_height: 194, bank_wear: 3, homes: 0 }
   var river = one_reach(4_000)
   river.reaches.push(Reach { villages: [lowfield] })
-  game = start_game_on(ann, river)
+  game = start_game(ann, river)
   play(ann, game, 2, ["Upton", "Ferry"].map(village => Job { year: 1, village, work: :raise_bank }))
   game
 }
@@ -1071,7 +1069,7 @@ test "a granary that comes down is told with the harvest that it gains" with sce
   with_server(() => {
     ann = sign_up("ann")
     river = one_reach(3_200, Village { ..upton, homes: 0, granary: :hill })
-    year = "{start_game_on(ann, river)}/years/1"
+    year = "{start_game(ann, river)}/years/1"
     _ = ann.post("{year}/projects", proposal("Upton", "move_granary"))
     (tried, sent) = (ann.get("{year}/preview?flood=1"), ann.post("{year}/flood", ""))
     kill()
@@ -1448,10 +1446,14 @@ test "an old session needs the password to delete the account" with scenarios {
 fn set_up_customer(name: Str) -> Customer {
   (owner, spare) = (sign_up(name), log_in(name))
   (player, leaver) = (sign_up("{name}-player"), sign_up("{name}-leaver"))
-  named_game =
-    with_key(key).replace("Workshop", "{name}'s workshop").replace("Millbrook", "{name} mill")
-  id = owner.post("/games", named_game).text_at("id")
-  (game, projects) = ("/games/{id}", "/games/{id}/years/2/projects")
+  named_game = new_game(
+    title: "{name}'s workshop",
+    river: river_json(fourth: "{name} mill"),
+    key: `"both-banks-of-the-river"`,
+  )
+
+  game = path_of(owner.post("/games", named_game))
+  projects = "{game}/years/2/projects"
   _ = owner.post("{game}/years/1/flood", "")
   _ = seat(owner, game, player, "Upton")
   leaver_id = seat(owner, game, leaver, "Ferry")
@@ -1487,10 +1489,13 @@ test "nobody else can tell that Ann has a game" with scenarios {
   two_worlds.run(with_server, worlds => {
     (ann, bo) = (sign_up("ann"), sign_up("bo"))
     _ = start_game(bo)
-    secret =
-      worlds.secretly(owner: ann, outsiders: [bo, anonymous()], () => ann.post("/games", new_game))
+    secret = worlds.secretly(
+      owner: ann,
+      outsiders: [bo, anonymous()],
+      () => ann.post("/games", new_game()),
+    )
 
-    year = "/games/{secret.text_at("id")}/years/1"
+    year = "{path_of(secret)}/years/1"
     _ = (bo.post("{year}/projects/1/offers", offer("Ferry", 1)), bo.delete("{year}/projects/1"))
     _ = bo.post("{year}/flood", "")
   })
@@ -1510,7 +1515,7 @@ fn twin_seed() -> weather.Seed {
 
 test "a player learns nothing of the seed but the floods that have come" with scenarios {
   set_time_limit(4m)
-  twin_game = new_game.replace(`"seed":7`, "\"seed\":{twin_seed()}")
+  twin_game = new_game(seed: twin_seed())
 
   // The search would try every pair of a report's numbers in these two paths, and never finish. So
   // Bo sends them in the scene, where his replies are compared too.
@@ -1524,11 +1529,11 @@ test "a player learns nothing of the seed but the floods that have come" with sc
     started = worlds.secretly_either(
       owner: ann,
       outsiders: [bo],
-      () => ann.post("/games", new_game),
+      () => ann.post("/games", new_game()),
       () => ann.post("/games", twin_game),
     )
 
-    game = "/games/{started.text_at("id")}"
+    game = path_of(started)
     _ = seat(ann, game, bo, "Upton")
     expect bo.post("{game}/years/1/projects", proposal("Upton", "raise_bank")).status() == 201
     expect ann.post("{game}/years/1/flood", "").status() == 201
@@ -1562,7 +1567,7 @@ test "a player learns nothing of the seed but the floods that have come" with sc
 test "games that were given no seed get different ones, which are too large to guess"
     with scenarios {
   with_server(() => {
-    (ann, unseeded) = (sign_up("ann"), new_game.replace(`"seed":7,`, ""))
+    (ann, unseeded) = (sign_up("ann"), new_game(seed: none))
     seeds = List.filled_by(3, _ => ann.post("/games", unseeded).int_at("seed"))
     expect Set.of(seeds).size == 3 and seeds.any(seed => seed > 1_000_000_000_000)
   })
