@@ -194,7 +194,7 @@ test "a game that has started needs no key, even after the key changes" with sce
     start(["FACILITATOR_KEY=another-key-altogether"])
     bo = sign_up("bo")
     _ = seat(ann, game, bo, "Upton")
-    expect bo.post("{game}/years/1/projects", proposal("Upton", "raise_bank")).status() == 201
+    expect bo.post("{game}/years/1/projects", proposal("Upton", :raise_bank)).status() == 201
     expect ann.post("{game}/years/1/flood", "").status() == 201
     expect ann.post("/games", with_key(right_key)).status() == 403
       and starting.send().status() == 403
@@ -254,8 +254,9 @@ test "with no key set, anyone starts games, whatever key they send" with scenari
   })
 }
 
-fn proposal(village: Str, work: Str) -> Text {
-  json.object().put("village", village).put("work", work).finish()
+fn proposal(village: Str, work: Work, days: Int? = none) -> Text {
+  body = json.object().put("village", village).put("work", work.name)
+  if days is none { body.finish() } else { body.put("days", days).finish() }
 }
 
 fn offer(village: Str, days: Int) -> Text {
@@ -268,8 +269,8 @@ test "a village gives its own project what it can, and a neighbor makes up the r
     ann = sign_up("ann")
     game = start_game(ann)
     projects = "{game}/years/1/projects"
-    expect ann.post(projects, proposal("Upton", "raise_bank")).int_at("days_given.Upton") == 25
-    expect ann.post(projects, proposal("Upton", "move_granary")).int_at("days_short") == 15
+    expect ann.post(projects, proposal("Upton", :raise_bank)).int_at("days_given.Upton") == 25
+    expect ann.post(projects, proposal("Upton", :move_granary)).int_at("days_short") == 15
     expect ann.post("{projects}/2/offers", offer("Ferry", 15)).int_at("days_short") == 0
     expect ann.get(game).int_at("villages.1.free_days") == 15
 
@@ -282,13 +283,13 @@ test "a refused request says why, and changes nothing" with scenarios {
   with_server(() => {
     ann = sign_up("ann")
     game = start_game(ann)
-    expect ann.post("{game}/years/1/projects", proposal("Upton", "raise_bank")).status() == 201
+    expect ann.post("{game}/years/1/projects", proposal("Upton", :raise_bank)).status() == 201
     before = ann.get(game).body
     for (path, body, status, code) in [
-      ("1/projects", proposal("Upton", "raise_bank"), 409, "already_planned"),
-      ("1/projects", proposal("Nowhere", "raise_bank"), 400, "no_such_village"),
-      ("1/projects", `{"village":"Upton","work":"repair_bank","days":6}`, 409, "too_few_days"),
-      ("2/projects", proposal("Ferry", "raise_bank"), 409, "wrong_year"),
+      ("1/projects", proposal("Upton", :raise_bank), 409, "already_planned"),
+      ("1/projects", proposal("Nowhere", :raise_bank), 400, "no_such_village"),
+      ("1/projects", proposal("Upton", :repair_bank, days: 6), 409, "too_few_days"),
+      ("2/projects", proposal("Ferry", :raise_bank), 409, "wrong_year"),
       ("1/projects/1/offers", offer("Ferry", 1), 409, "too_many_days"),
       ("1/projects/1/offers", offer("Ferry", -1), 400, "days"),
       ("1/projects/2/offers", offer("Ferry", 1), 404, "not_found"),
@@ -305,8 +306,8 @@ test "two offers at once can't spend the same days" with scenarios {
   with_server(() => {
     ann = sign_up("ann")
     projects = "{start_game(ann)}/years/1/projects"
-    _ = ann.post(projects, `{"village":"Upton","work":"raise_bank","days":0}`)
-    _ = ann.post(projects, `{"village":"Lowfield","work":"raise_bank","days":0}`)
+    _ = ann.post(projects, proposal("Upton", :raise_bank, days: 0))
+    _ = ann.post(projects, proposal("Lowfield", :raise_bank, days: 0))
     statuses = simulate(only: [], () => {
       tasks.map_index(2, i => ann.post("{projects}/{i + 1}/offers", offer("Ferry", 20)).status())
     })
@@ -315,9 +316,11 @@ test "two offers at once can't spend the same days" with scenarios {
   })
 }
 
+fn invitation(village: Str) -> Text { json.object().put("village", village).finish() }
+
 // Returns the body with which a player takes the seat.
 fn invite(facilitator: TestClient, game: Str, village: Str) -> Text {
-  reply = facilitator.post("{game}/invitations", json.object().put("village", village).finish())
+  reply = facilitator.post("{game}/invitations", invitation(village))
   json.object().put("code", reply.text_at("code")).finish()
 }
 
@@ -332,8 +335,8 @@ test "a player decides for their own village, and no other" with scenarios {
     game = start_game(ann)
     projects = "{game}/years/1/projects"
     _ = (seat(ann, game, bo, "Upton"), seat(ann, game, cy, "Ferry"))
-    expect cy.post(projects, proposal("Upton", "raise_bank")).status() == 403
-    expect bo.post(projects, `{"village":"Upton","work":"raise_bank","days":20}`).status() == 201
+    expect cy.post(projects, proposal("Upton", :raise_bank)).status() == 403
+    expect bo.post(projects, proposal("Upton", :raise_bank, days: 20)).status() == 201
     expect bo.post("{projects}/1/offers", offer("Ferry", 5)).status() == 403
     expect cy.post("{projects}/1/offers", offer("Upton", 0)).status() == 403
     expect cy.post("{projects}/1/offers", offer("Ferry", 5)).int_at("days_short") == 0
@@ -351,8 +354,7 @@ test "a player may type their village's accents either way" with scenarios {
     projects = "{game}/years/1/projects"
     expect bo.post("{game}/players", invite(ann, game, typed)).text_at("village") == name
 
-    raise = json.object().put("village", typed).put("work", "raise_bank").put("days", 10)
-    proposed = bo.post(projects, raise.finish())
+    proposed = bo.post(projects, proposal(typed, :raise_bank, days: 10))
     expect proposed.status() == 201 and proposed.text_at("village") == name
     offered = bo.post("{projects}/1/offers", offer(typed, 15))
     expect offered.status() == 200
@@ -366,7 +368,7 @@ test "a player may type their village's accents either way" with scenarios {
       (ann, "Bele", 400, "no_such_village"),
       (ann, "b\u{e9}l\u{e9}", 400, "no_such_village"),
     ] {
-      refused = client.post(projects, proposal(village, "repair_bank"))
+      refused = client.post(projects, proposal(village, :repair_bank))
       expect refused.status() == status and refused.text_at("error") == code
     }
   })
@@ -400,7 +402,7 @@ test "every route that takes a village's name knows it, however its accents are 
     game = start_game(ann, one_reach(4_000, upton, Village { ..ferry, name }))
     projects = "{game}/years/1/projects"
     _ = seat(ann, game, bo, type_out(edit rng, letters))
-    for (client, work) in [(bo, "raise_bank"), (ann, "repair_bank")] {
+    for (client, work) in [(bo, Work.raise_bank), (ann, Work.repair_bank)] {
       proposed = client.post(projects, proposal(type_out(edit rng, letters), work))
       expect proposed.text_at("village") == name
       offered = client.post("{projects}/1/offers", offer(type_out(edit rng, letters), 3))
@@ -414,9 +416,9 @@ test "every route that takes a village's name knows it, however its accents are 
     for other in [unicode.upper(typed), unicode.lower(typed), "{typed}\u{300}"] {
       if other == typed { continue }
       for (path, body) in [
-        (copy projects, proposal(other, "move_granary")),
+        (copy projects, proposal(other, :move_granary)),
         ("{projects}/1/offers", offer(other, 1)),
-        ("{game}/invitations", json.object().put("village", other).finish()),
+        ("{game}/invitations", invitation(other)),
       ] {
         expect ann.post(path, body).text_at("error") == "no_such_village"
         expect bo.post(path, body).status() == 403
@@ -431,7 +433,7 @@ test "a name has at most 40 characters as it's typed" with scenarios {
     game = start_game(ann, one_reach(4_000, Village { ..upton, name: "\u{e9}".repeat(39) }))
     for (apart, status) in [(1, 201), (2, 400)] {
       typed = "e\u{301}".repeat(apart) + "\u{e9}".repeat(39 - apart)
-      expect ann.post("{game}/years/1/projects", proposal(typed, "raise_bank")).status() == status
+      expect ann.post("{game}/years/1/projects", proposal(typed, :raise_bank)).status() == status
     }
   })
 }
@@ -443,9 +445,9 @@ test "only the facilitator invites players, and one who leaves sees no more" wit
     expect bo.get(game).status() == 404
     (bo_id, cy_id) = (seat(ann, game, bo, "Upton"), seat(ann, game, cy, "Ferry"))
     expect bo.get(game).status() == 200 and bo.get("{game}/players").int_at("players.size") == 2
-    expect bo.post("{game}/invitations", `{"village":"Ferry"}`).status() == 403
+    expect bo.post("{game}/invitations", invitation("Ferry")).status() == 403
     expect bo.delete("{game}/invitations").status() == 403
-    expect ann.post("{game}/invitations", `{"village":"Nowhere"}`).status() == 400
+    expect ann.post("{game}/invitations", invitation("Nowhere")).status() == 400
 
     expect bo.delete("{game}/players/{cy_id}").status() == 403
     expect bo.delete("{game}/players/{bo_id}").status() == 204
@@ -477,7 +479,7 @@ test "nothing that a facilitator does in one game shows in another of theirs" wi
     seen = paths.map(path => bo.get(path).body)
     for other in [earlier, later] {
       _ = seat(ann, other, cy, "Upton")
-      expect cy.post("{other}/years/1/projects", proposal("Upton", "raise_bank")).status() == 201
+      expect cy.post("{other}/years/1/projects", proposal("Upton", :raise_bank)).status() == 201
       for year in 1..=2 {
         expect ann.post("{other}/years/{year}/flood", "").status() == 201
       }
@@ -516,7 +518,7 @@ test "an invitation's code is too long to guess, and isn't kept or logged" with 
   with_server(() => {
     (ann, since) = (sign_up("ann"), scenarios.checkpoint())
     inviting = ann.with_header("idempotency-key", "k")
-      .new_request("POST", "{start_game(ann)}/invitations", `{"village":"Upton"}`)
+      .new_request("POST", "{start_game(ann)}/invitations", invitation("Upton"))
 
     code = inviting.send().text_at("code")
     expect code.size >= 32 and not inviting.send().contains(code)
@@ -530,7 +532,7 @@ test "the facilitator sends the flood, and every player reads the same report" w
     game = start_game(ann)
     _ = seat(ann, game, bo, "Upton")
     expect ann.get(game).int_at("seed") == 7 and not bo.get(game).contains("seed")
-    _ = bo.post("{game}/years/1/projects", proposal("Upton", "raise_bank"))
+    _ = bo.post("{game}/years/1/projects", proposal("Upton", :raise_bank))
     expect bo.post("{game}/years/1/flood", "").status() == 403
     expect bo.get("{game}/years/1/report").status() == 404
 
@@ -544,7 +546,7 @@ test "the facilitator sends the flood, and every player reads the same report" w
     expect report.text_at("villages.1.raised_by.0.village") == "Upton"
     expect report.int_at("villages.0.raised_by.size") == 0
     expect report.text_at("who_paid.0").starts_with("Upton's higher bank saved Upton")
-    expect bo.post("{game}/years/1/projects", proposal("Upton", "repair_bank")).status() == 409
+    expect bo.post("{game}/years/1/projects", proposal("Upton", :repair_bank)).status() == 409
 
     expect ann.post("{game}/years/2/flood", "").status() == 201
     kill()
@@ -557,8 +559,8 @@ test "a facilitator who means to try a flood doesn't send it" with scenarios {
   with_server(() => {
     ann = sign_up("ann")
     game = start_game(ann)
-    play(ann, game, 1, [])
-    _ = ann.post("{game}/years/2/projects", proposal("Upton", "raise_bank"))
+    play_years(ann, game, 1)
+    _ = ann.post("{game}/years/2/projects", proposal("Upton", :raise_bank))
     before = ann.get(game).body
     for (query, body) in [
       ("", `{"preview": true}`),
@@ -654,8 +656,8 @@ test "a report that was worked out by hand" with scenarios {
     ann = sign_up("ann")
     game = start_game(ann, small_river(granary: :riverside))
     year = "{game}/years/1"
-    _ = ann.post("{year}/projects", proposal("Upton", "move_granary"))
-    _ = ann.post("{year}/projects", `{"village":"Ferry","work":"repair_bank","days":3}`)
+    _ = ann.post("{year}/projects", proposal("Upton", :move_granary))
+    _ = ann.post("{year}/projects", proposal("Ferry", :repair_bank, days: 3))
     report = ann.post("{year}/flood", "")
 
     // Upton's fields stand in 25, 45, 68, 93, 92, 82 and 72 cm, and soak up 10 cm each day.
@@ -701,7 +703,7 @@ test "a granary that comes down is blamed for the larger harvest's losses too" w
   with_server(() => {
     ann = sign_up("ann")
     game = start_game(ann, small_river(granary: :hill))
-    expect ann.post("{game}/years/1/projects", proposal("Upton", "move_granary")).status() == 201
+    expect ann.post("{game}/years/1/projects", proposal("Upton", :move_granary)).status() == 201
     report = ann.post("{game}/years/1/flood", "")
     expect report.int_at("villages.0.harvest") == 100
     expect report.json_at("villages.0.losses") == `{"crops":93,"homes":63,"granary":100}`
@@ -715,7 +717,7 @@ test "a rerun counts a neighbor's crop from its harvest too" with scenarios {
   with_server(() => {
     ann = sign_up("ann")
     game = start_game(ann, one_reach(4_000, upton, Village { ..ferry, granary: :hill }))
-    expect ann.post("{game}/years/1/projects", proposal("Upton", "raise_bank")).status() == 201
+    expect ann.post("{game}/years/1/projects", proposal("Upton", :raise_bank)).status() == 201
     report = ann.post("{game}/years/1/flood", "")
     expect report.int_at("villages.1.deepest") == 79 and report.int_at("villages.1.harvest") == 190
     expect report.json_at("villages.1.losses") == `{"crops":150,"homes":58,"granary":0}`
@@ -725,22 +727,23 @@ test "a rerun counts a neighbor's crop from its harvest too" with scenarios {
   })
 }
 
-// A project, to which a helper gives these days, and its own village the rest.
-data Job { year: Int, village: Str, work: Work, help: (Str, Int)? = none }
+// A project for `play_years`, to which a helper gives these days, and its own village the rest.
+data Scheduled { year: Int, village: Str, work: Work, help: (Str, Int)? = none }
 
-fn play(ann: TestClient, game: Str, years: Int, jobs: [Job]) {
-  for year in ann.get(game).int_at("year")..=years {
+// Plays on until `last_year` has ended.
+fn play_years(facilitator: TestClient, game: Str, last_year: Int, schedule: [Scheduled] = []) {
+  for year in facilitator.get(game).int_at("year")..=last_year {
     projects = "{game}/years/{year}/projects"
-    for job in jobs {
-      if job.year != year { continue }
-      proposed = ann.post(projects, proposal(job.village, job.work.name))
-      (helper, days) = job.help else continue
+    for project in schedule {
+      if project.year != year { continue }
+      proposed = facilitator.post(projects, proposal(project.village, project.work))
+      (helper, days) = project.help else continue
       offers = "{projects}/{proposed.int_at("number")}/offers"
-      _ = ann.post(offers, offer(job.village, proposed.int_at("days_needed") - days))
-      expect ann.post(offers, offer(helper, days)).int_at("days_short") == 0
+      _ = facilitator.post(offers, offer(project.village, proposed.int_at("days_needed") - days))
+      expect facilitator.post(offers, offer(helper, days)).int_at("days_short") == 0
     }
 
-    expect ann.post("{game}/years/{year}/flood", "").status() == 201
+    expect facilitator.post("{game}/years/{year}/flood", "").status() == 201
   }
 }
 
@@ -764,19 +767,19 @@ fn help_from(village: Str, days: Int) -> List<Labor> { [Labor { village, days }]
 
 // Upton raises its bank three times, and everyone repairs theirs twice.
 fn play_eight_years(ann: TestClient, game: Str) {
-  var jobs: List<Job> = [
-    Job { year: 1, village: "Upton", work: :raise_bank, help: ("Ferry", 5) },
-    Job { year: 2, village: "Upton", work: :raise_bank, help: ("Ferry", 0) },
+  var schedule: List<Scheduled> = [
+    Scheduled { year: 1, village: "Upton", work: :raise_bank, help: ("Ferry", 5) },
+    Scheduled { year: 2, village: "Upton", work: :raise_bank, help: ("Ferry", 0) },
   ]
 
   for year in [3, 6] {
     for village in ["Upton", "Ferry", "Lowfield", "Millbrook"] {
-      jobs.push(Job { year, village, work: :repair_bank })
+      schedule.push(Scheduled { year, village, work: :repair_bank })
     }
   }
 
-  jobs.push(Job { year: 3, village: "Upton", work: :raise_bank, help: ("Ferry", 13) })
-  play(ann, game, 8, jobs)
+  schedule.push(Scheduled { year: 3, village: "Upton", work: :raise_bank, help: ("Ferry", 13) })
+  play_years(ann, game, 8, schedule)
 }
 
 test "a higher bank goes on costing the neighbors, and nobody is blamed for a repair"
@@ -825,9 +828,9 @@ test "a break that a neighbor's work caused goes on counting" with scenarios {
       ),
     )
 
-    play(ann, game, 2, [
-      Job { year: 1, village: "Upton", work: :raise_bank },
-      Job { year: 2, village: "Ferry", work: :repair_bank, help: ("Upton", 7) },
+    play_years(ann, game, 2, [
+      Scheduled { year: 1, village: "Upton", work: :raise_bank },
+      Scheduled { year: 2, village: "Ferry", work: :repair_bank, help: ("Upton", 7) },
     ])
 
     expect tallies(ann, game, 2) == [
@@ -843,7 +846,12 @@ test "a granary that came back down counts only for its years on the hill" with 
     river =
       one_reach(1_500, Village { ..upton, bank_height: 0 }, Village { ..ferry, bank_height: 0 })
     game = start_game(ann, river)
-    play(ann, game, 4, [1, 3].map(year => Job { year, village: "Upton", work: :move_granary }))
+    play_years(ann, game, 4, [1, 3].map(year => Scheduled {
+      year,
+      village: "Upton",
+      work: :move_granary,
+    }))
+
     for (year, this_year) in [(2, 5), (3, 0), (4, 0)] {
       expect tallies(ann, game, year) == [
         Tally { name: "Upton", lowered_by: by_upton(10, this_year), harvest_given_up: 20 },
@@ -864,11 +872,11 @@ test "a wetland is thanked every year, and a project that lapsed counts for noth
   with_server(() => {
     ann = sign_up("ann")
     game = start_game(ann, one_reach(4_000))
-    _ = ann.post("{game}/years/1/projects", `{"village":"Ferry","work":"raise_bank","days":10}`)
+    _ = ann.post("{game}/years/1/projects", proposal("Ferry", :raise_bank, days: 10))
     expect ann.post("{game}/years/1/projects/1/offers", offer("Upton", 4)).status() == 200
-    play(ann, game, 2, [
-      Job { year: 1, village: "Upton", work: :set_aside_wetland },
-      Job { year: 2, village: "Ferry", work: :repair_bank, help: ("Upton", 3) },
+    play_years(ann, game, 2, [
+      Scheduled { year: 1, village: "Upton", work: :set_aside_wetland },
+      Scheduled { year: 2, village: "Ferry", work: :repair_bank, help: ("Upton", 3) },
     ])
 
     expect tallies(ann, game, 2) == [
@@ -885,9 +893,9 @@ test "good years never cancel bad ones" with scenarios {
     ann = sign_up("ann")
     river = one_reach(3_000, Village { ..upton, bank_wear: 0 }, Village { ..ferry, bank_wear: 0 })
     game = start_game(ann, river)
-    play(ann, game, 3, [
-      Job { year: 1, village: "Upton", work: :set_aside_wetland },
-      Job { year: 2, village: "Upton", work: :raise_bank },
+    play_years(ann, game, 3, [
+      Scheduled { year: 1, village: "Upton", work: :set_aside_wetland },
+      Scheduled { year: 2, village: "Upton", work: :raise_bank },
     ])
 
     expect tallies(ann, game, 3) == [
@@ -903,7 +911,12 @@ fn play_two_raises(ann: TestClient) -> Text {
   var river = one_reach(4_000)
   river.reaches.push(Reach { villages: [lowfield] })
   game = start_game(ann, river)
-  play(ann, game, 2, ["Upton", "Ferry"].map(village => Job { year: 1, village, work: :raise_bank }))
+  play_years(ann, game, 2, ["Upton", "Ferry"].map(village => Scheduled {
+    year: 1,
+    village,
+    work: :raise_bank,
+  }))
+
   game
 }
 
@@ -955,7 +968,7 @@ test "asking for a reckoning changes nothing, and nothing later changes it" with
     reckoning = ann.get(path).body
     expect ann.get(game).body == before
 
-    _ = ann.post("{game}/years/9/projects", proposal("Ferry", "set_aside_wetland"))
+    _ = ann.post("{game}/years/9/projects", proposal("Ferry", :set_aside_wetland))
     expect ann.get(path).body == reckoning
     expect ann.post("{game}/years/9/flood", "").int_at("built.size") == 1
     expect ann.get(path).body == reckoning
@@ -971,10 +984,10 @@ test "a reckoning that races a flood or its game's deletion is whole, or isn't f
   with_server(() => {
     ann = sign_up("ann")
     (game, twin) = (start_game(ann), start_game(ann))
-    jobs = [1, 2].map(year => Job { year, village: "Upton", work: :raise_bank })
-    play(ann, game, 1, jobs)
-    play(ann, twin, 2, jobs)
-    _ = ann.post("{game}/years/2/projects", proposal("Upton", "raise_bank"))
+    schedule = [1, 2].map(year => Scheduled { year, village: "Upton", work: :raise_bank })
+    play_years(ann, game, 1, schedule)
+    play_years(ann, twin, 2, schedule)
+    _ = ann.post("{game}/years/2/projects", proposal("Upton", :raise_bank))
     whole = ann.get("{twin}/years/2/reckoning").body
     calls = [
       ann.new_request("GET", "{game}/years/2/reckoning", ""),
@@ -1010,7 +1023,7 @@ test "a player tries the plan against an average flood, before and after helping
     game = start_game(ann)
     year = "{game}/years/1"
     _ = seat(ann, game, bo, "Ferry")
-    _ = ann.post("{year}/projects", `{"village":"Upton","work":"raise_bank","days":20}`)
+    _ = ann.post("{year}/projects", proposal("Upton", :raise_bank, days: 20))
     before = ann.get(game).body
     unaided = numbers_of(bo.get("{year}/preview"))
     expect unaided.year == 1 and unaided.strength_by_day == [40, 60, 80, 100, 80, 60, 40]
@@ -1041,7 +1054,7 @@ test "the facilitator rehearses a flood, and a player tries a repair against it 
     (ann, bo) = (sign_up("ann"), sign_up("bo"))
     game = start_game(ann)
     _ = seat(ann, game, bo, "Ferry")
-    _ = ann.post("{game}/years/1/projects", `{"village":"Upton","work":"raise_bank","days":20}`)
+    _ = ann.post("{game}/years/1/projects", proposal("Upton", :raise_bank, days: 20))
     _ = bo.post("{game}/years/1/projects/1/offers", offer("Ferry", 5))
     rehearsal = ann.get("{game}/years/1/preview?flood=1")
     first = numbers_of(rehearsal)
@@ -1050,7 +1063,7 @@ test "the facilitator rehearses a flood, and a player tries a repair against it 
     expect ann.post("{game}/years/1/flood", "").body == less_its_mark(rehearsal)
     expect bo.get("{game}/years/1/report").body == less_its_mark(rehearsal)
 
-    play(ann, game, 2, [])
+    play_years(ann, game, 2)
     neglected = numbers_of(bo.get("{game}/years/3/preview?flood=1"))
     expect neglected.year == 3 and neglected.strength_by_day == first.strength_by_day
     expect neglected.villages.all(village => village.breach is not none)
@@ -1058,7 +1071,7 @@ test "the facilitator rehearses a flood, and a player tries a repair against it 
     places = json.decode<ShownGame>(bo.get(game).body).river.places()
     expect places.map(place => place.bank_height) == [180, 150, 150, 150]
 
-    expect bo.post("{game}/years/3/projects", proposal("Ferry", "repair_bank")).status() == 201
+    expect bo.post("{game}/years/3/projects", proposal("Ferry", :repair_bank)).status() == 201
     repaired = numbers_of(bo.get("{game}/years/3/preview?flood=1"))
     expect repaired.villages[1].breach is none and losses_in(repaired) == [470, 30, 468, 468]
     expect blame_in(repaired) == [(48, 0), (0, 424), (26, 0), (26, 0)]
@@ -1070,7 +1083,7 @@ test "a granary that comes down is told with the harvest that it gains" with sce
     ann = sign_up("ann")
     river = one_reach(3_200, Village { ..upton, homes: 0, granary: :hill })
     year = "{start_game(ann, river)}/years/1"
-    _ = ann.post("{year}/projects", proposal("Upton", "move_granary"))
+    _ = ann.post("{year}/projects", proposal("Upton", :move_granary))
     (tried, sent) = (ann.get("{year}/preview?flood=1"), ann.post("{year}/flood", ""))
     kill()
     start([])
@@ -1090,7 +1103,7 @@ test "the facilitator may try any year's flood, and a player only those that hav
     (ann, bo) = (sign_up("ann"), sign_up("bo"))
     game = start_game(ann)
     _ = seat(ann, game, bo, "Ferry")
-    play(ann, game, year - 1, [])
+    play_years(ann, game, year - 1)
     for tried in 1..=50 {
       path = "{game}/years/{year}/preview?flood={tried}"
       (anns, bos) = (ann.get(path), bo.get(path))
@@ -1112,7 +1125,7 @@ test "a flood is chosen by a whole number from 1 to 50, and nothing else" with s
   with_server(() => {
     ann = sign_up("ann")
     game = start_game(ann)
-    play(ann, game, 2, [])
+    play_years(ann, game, 2)
     for flood in [
       "0", "51", "1.5", "big", "", "-1", "1e1", "%201", "1&flood=2", "18446744073709551617",
     ] {
@@ -1127,8 +1140,8 @@ test "a preview is refused just as a proposal is" with scenarios {
     (ann, bo, eve) = (sign_up("ann"), sign_up("bo"), sign_up("eve"))
     (game, finished) = (start_game(ann), start_game(ann))
     bo_id = seat(ann, game, bo, "Ferry")
-    play(ann, game, 2, [])
-    play(ann, finished, 50, [])
+    play_years(ann, game, 2)
+    play_years(ann, finished, 50)
     expect bo.get("{game}/years/3/preview").status() == 200
     expect ann.delete("{game}/players/{bo_id}").status() == 204
     for (client, year, status, code) in [
@@ -1144,7 +1157,7 @@ test "a preview is refused just as a proposal is" with scenarios {
     ] {
       refused = client.get("{year}/preview")
       expect refused.status() == status and refused.text_at("error") == code
-      expect refused.body == client.post("{year}/projects", proposal("Ferry", "raise_bank")).body
+      expect refused.body == client.post("{year}/projects", proposal("Ferry", :raise_bank)).body
     }
   })
 }
@@ -1156,7 +1169,7 @@ test "a preview that races an offer and the flood is of one moment, and disturbs
     game = start_game(ann)
     year = "{game}/years/1"
     _ = seat(ann, game, bo, "Ferry")
-    _ = ann.post("{year}/projects", `{"village":"Upton","work":"raise_bank","days":20}`)
+    _ = ann.post("{year}/projects", proposal("Upton", :raise_bank, days: 20))
     _ = bo.post("{year}/projects/1/offers", offer("Ferry", 5))
     built = ann.get("{year}/preview?flood=1")
     _ = bo.post("{year}/projects/1/offers", offer("Ferry", 0))
@@ -1245,6 +1258,7 @@ fn send(client: TestClient, game: Str, year: Int, move: Move) -> scenarios.Reply
   projects = "{game}/years/{year}/projects"
   match move {
     :propose(village, work, days) => {
+      // Unlike `proposal`, this sends a null for no days.
       body = json.object().put("village", village.title).put("work", work.name).put("days", days)
       client.post(projects, body.finish())
     }
@@ -1328,7 +1342,7 @@ test "a year's flood comes once, and builds a racing project only if that was ac
   with_server(() => {
     ann = sign_up("ann")
     game = start_game(ann)
-    calls = [("flood", ""), ("flood", ""), ("projects", proposal("Upton", "raise_bank"))]
+    calls = [("flood", ""), ("flood", ""), ("projects", proposal("Upton", :raise_bank))]
     statuses = simulate(only: [], () => {
       tasks.map_index(3, i => ann.post("{game}/years/1/{calls[i].0}", calls[i].1).status())
     })
@@ -1406,7 +1420,7 @@ test "however a player loses their seat, a repeated request no longer shows them
     game = start_game(ann)
     writes = [
       ("players", invite(ann, game, "Upton")),
-      ("years/1/projects", proposal("Upton", "raise_bank")),
+      ("years/1/projects", proposal("Upton", :raise_bank)),
       ("years/1/projects/1/offers", offer("Upton", 3)),
     ].map(((path, body)) => {
       bo.with_header("idempotency-key", path).new_request("POST", "{game}/{path}", body)
@@ -1457,11 +1471,11 @@ fn set_up_customer(name: Str) -> Customer {
   _ = owner.post("{game}/years/1/flood", "")
   _ = seat(owner, game, player, "Upton")
   leaver_id = seat(owner, game, leaver, "Ferry")
-  _ = owner.post(projects, `{"village":"Upton","work":"raise_bank","days":20}`)
+  _ = owner.post(projects, proposal("Upton", :raise_bank, days: 20))
   _ = owner.post("{projects}/1/offers", offer("Ferry", 2))
-  _ = owner.post(projects, proposal("Lowfield", "set_aside_wetland"))
-  _ = owner.post(projects, proposal("Lowfield", "repair_bank"))
-  _ = owner.post(projects, proposal("Ferry", "move_granary"))
+  _ = owner.post(projects, proposal("Lowfield", :set_aside_wetland))
+  _ = owner.post(projects, proposal("Lowfield", :repair_bank))
+  _ = owner.post(projects, proposal("Ferry", :move_granary))
   Customer {
     people: [owner, player],
     leavers: [
@@ -1535,17 +1549,17 @@ test "a player learns nothing of the seed but the floods that have come" with sc
 
     game = path_of(started)
     _ = seat(ann, game, bo, "Upton")
-    expect bo.post("{game}/years/1/projects", proposal("Upton", "raise_bank")).status() == 201
+    expect bo.post("{game}/years/1/projects", proposal("Upton", :raise_bank)).status() == 201
     expect ann.post("{game}/years/1/flood", "").status() == 201
     expect bo.get("{game}/years/1/report").status() == 200
     expect bo.get("{game}/years/1/reckoning").status() == 200
 
     year = "{game}/years/2"
     replies = [
-      bo.post("{year}/projects", proposal("Upton", "repair_bank")),
-      bo.post("{year}/projects", proposal("Upton", "repair_bank")),
-      bo.post("{year}/projects", proposal("Ferry", "repair_bank")),
-      bo.post("{game}/years/3/projects", proposal("Upton", "move_granary")),
+      bo.post("{year}/projects", proposal("Upton", :repair_bank)),
+      bo.post("{year}/projects", proposal("Upton", :repair_bank)),
+      bo.post("{year}/projects", proposal("Ferry", :repair_bank)),
+      bo.post("{game}/years/3/projects", proposal("Upton", :move_granary)),
       bo.post("{year}/projects/1/offers", offer("Upton", 3)),
       bo.post("{year}/projects/1/offers", offer("Upton", 99)),
       bo.get(game),
