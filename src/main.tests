@@ -1,68 +1,35 @@
-// These tests run the real server on a simulated network, disk and clock.
+// Starts the real server on a simulated network, disk and clock. A test that does so is a scene,
+// and scenes/ has a file of them for each subject:
+//
+//   steps          No scenes, but the steps that they share, such as `start_game`. Read it first
+//   games          Starting, listing and deleting games, and their titles
+//   key            The key that it takes to start a game
+//   accounts       Deleting an account
 import json { Json }
 import random
 import tasks
 import unicode
 import server/access_test { Customer }
 import server/request_search
-import server/scenarios { TestClient, anonymous, as_user, becomes_true, day, kill, start, wait }
+import server/scenarios { TestClient, anonymous, becomes_true, kill, start }
 import server/two_worlds
 import ./model { Labor, Model, Part, Tallies, Tally, Totals }
 import ./river { Reach, River, Village }
-import ./samples { ferry, four_villages, one_reach, river_json, upton }
+import ./samples { ferry, one_reach, river_json, upton }
 import ./works { Work }
-
-fn with_server(scenario: fn()) { scenarios.run(main, scenario) }
-
-fn sign_up(name: Str) -> TestClient {
-  as_user(name).with_login(anonymous().post("/join", "name={name}&password={name}+password", :form))
+import ./scenes/steps {
+  Scheduled, invitation, invite, log_in, new_game, numbers_of, offer, path_of, play_years, proposal,
+  seat, sign_up, start_game,
 }
 
-fn log_in(name: Str) -> TestClient {
-  as_user(name)
-    .with_login(anonymous().post("/login", "name={name}&password={name}+password", :form))
+pub fn with_server(scenario: fn()) { scenarios.run(main, scenario) }
+
+pub fn with_server_set_to(settings: [Str], scenario: fn()) {
+  scenarios.run(main, settings: settings, scenario)
 }
 
-// The body that starts a game. `river` and `key` are JSON, and are sent just as they're written, so
-// that a test can send a bad one.
-fn new_game(
-  title: Str = "Workshop",
-  seed: weather.Seed? = 7,
-  river: Str = river_json(),
-  key: Str? = none,
-) -> Text {
-  var fields = "\"title\":{json.quote(title)}"
-  if seed is some(number) { fields += ",\"seed\":{number}" }
-  if key is some(sent) { fields += ",\"key\":{sent}" }
-  "\{{fields},\"river\":{river}}"
-}
-
-fn path_of(started: scenarios.Reply) -> Text { "/games/{started.text_at("id")}" }
-
-// Starts a game with seed 7, and returns its path.
-fn start_game(facilitator: TestClient, river: River = four_villages()) -> Text {
-  path_of(facilitator.post("/games", new_game(river: json.encode(river))))
-}
-
-test "a facilitator's river is kept, with its defaults filled in" with scenarios {
-  with_server(() => {
-    ann = sign_up("ann")
-    game = ann.get(path_of(ann.post("/games", new_game())))
-    expect game.text_at("river.reaches.1.villages.0.name") == "Lowfield"
-    expect game.int_at("river.reaches.1.villages.0.bank_height") == 150
-    expect game.json_at("river") == json.encode(four_villages())
-
-    bare = `
-      {"reaches":[{"inflow":4000,
-        "villages":[{"name":"Upton","side":"left"},{"name":"Ferry","side":"right"}]}]}
-      `
-
-    expect ann.post("/games", new_game(river: bare)).int_at("river.reaches.0.width") == 20
-
-    refused = ann.post("/games", new_game(river: river_json("Upton", "Upton")))
-    expect refused.status() == 400 and refused.contains("repeated_name")
-  })
-}
+// For a scene that starts the server itself.
+pub fn with_server_stopped(scenario: fn()) { scenarios.run(main, autostart: false, scenario) }
 
 test "a new game's names can't differ only in which I they have" with scenarios {
   with_server(() => {
@@ -77,190 +44,6 @@ test "a new game's names can't differ only in which I they have" with scenarios 
       expect ann.post("/games", new_game(river: river_json(left, right))).status() == 201
     }
   })
-}
-
-test "a title can't have control characters, but may have spaces at its ends" with scenarios {
-  with_server(() => {
-    ann = sign_up("ann")
-    for title in ["\u{1b}[2J\n", "a\u{0}b", "\u{202e}abc", "", "a".repeat(101)] {
-      refused = ann.post("/games", new_game(title))
-      expect refused.status() == 400 and refused.text_at("field") == "title"
-    }
-
-    expect ann.get("/games").int_at("games.size") == 0
-    expect ann.post("/games", new_game(title: " Atelier de l'été ")).status() == 201
-    expect ann.get("/games").text_at("games.0.title") == " Atelier de l'été "
-  })
-}
-
-// Most control characters are among the first 160, and the rest are near U+2000.
-type Offset = Int where 0 <= it < 160
-
-test "a title refuses the characters that a village's name does, and no others" (
-  offset: Offset,
-  other: Char,
-) with scenarios {
-  with_server(() => {
-    ann = sign_up("ann")
-    for c in [Char.of(u32(offset)), Char.of(u32(0x2000 + offset)), other].filter_map(each => each) {
-      as_name = ann.post("/games", new_game(river: river_json("Upton", "a{c}b")))
-      expect as_name.status() == if c.is_unsafe_to_print() { 400 } else { 201 }
-      for title in ["{c}b", "a{c}b", "a{c}"] {
-        expect ann.post("/games", new_game(title)).status() == as_name.status()
-      }
-    }
-  })
-}
-
-test "a game is started once for each idempotency key, even across a crash" with scenarios {
-  with_server(() => {
-    ann = sign_up("ann").with_header("idempotency-key", "k")
-    first = ann.post("/games", new_game())
-    expect first.status() == 201
-
-    kill()
-    start([])
-    expect ann.post("/games", new_game()).text_at("id") == first.text_at("id")
-  })
-}
-
-const right_key = "both-banks-of-the-river"
-
-fn with_keyed_server(scenario: fn()) {
-  scenarios.run(main, settings: ["FACILITATOR_KEY={right_key}"], scenario)
-}
-
-fn with_key(sent: Str) -> Text { new_game(key: json.quote(sent)) }
-
-const not_text: List<Text> = [
-  "null",
-  "7",
-  "true",
-  "[\"{right_key}\"]",
-  "\{\"key\":\"{right_key}\"}",
-  `"\ud800"`,
-]
-
-test "while a key is set, only exactly that text starts a game" with scenarios {
-  with_keyed_server(() => {
-    ann = sign_up("ann")
-    near_misses: List<Text> = [
-      "",
-      "both-banks-of-the-rive",
-      "{right_key}s",
-      " {right_key}",
-      "{right_key}\n",
-      "{right_key}\u{0}",
-      right_key.upper_ascii(),
-    ]
-
-    bodies: List<Text> = [new_game()]
-    for body in bodies + near_misses.map(with_key) + not_text.map(sent => new_game(key: sent)) {
-      refused = ann.post("/games", body)
-      expect refused.status() == 403 and refused.text_at("error") == "not_approved"
-      expect refused.text_at("message").contains("Ask whoever runs the server.")
-    }
-
-    expect ann.get("/games").int_at("games.size") == 0
-    expect scenarios.count_writes_containing("Workshop") == 0
-    expect ann.post("/games", with_key(right_key)).status() == 201
-    expect scenarios.count_writes_containing("Workshop") > 0
-
-    // Having sent it once isn't enough.
-    expect ann.post("/games", new_game()).status() == 403
-  })
-}
-
-test "one member's key lets in nobody who calls at the same time" with scenarios {
-  with_keyed_server(() => {
-    (ann, eve) = (sign_up("ann"), sign_up("eve"))
-    replies = simulate(only: [], () => {
-      tasks.all(() => ann.post("/games", with_key(right_key)), () => eve.post("/games", new_game()))
-    })
-
-    expect replies.0.status() == 201 and replies.1.status() == 403
-    expect eve.get("/games").int_at("games.size") == 0
-  })
-}
-
-test "a game that has started needs no key, even after the key changes" with scenarios {
-  with_keyed_server(() => {
-    ann = sign_up("ann")
-    starting =
-      ann.with_header("idempotency-key", "k").new_request("POST", "/games", with_key(right_key))
-    game = path_of(starting.send())
-    expect path_of(starting.send()) == game
-
-    start(["FACILITATOR_KEY=another-key-altogether"])
-    bo = sign_up("bo")
-    _ = seat(ann, game, bo, "Upton")
-    expect bo.post("{game}/years/1/projects", proposal("Upton", :raise_bank)).status() == 201
-    expect ann.post("{game}/years/1/flood", "").status() == 201
-    expect ann.post("/games", with_key(right_key)).status() == 403
-      and starting.send().status() == 403
-    expect ann.delete(game).status() == 204 and ann.get("/games").int_at("games.size") == 0
-    expect bo.post("/games", with_key("another-key-altogether")).status() == 201
-  })
-}
-
-test "the key is in no reply, log or saved data" with scenarios {
-  with_keyed_server(() => {
-    ann = sign_up("ann")
-    for at, (body, status) in [
-      (with_key(right_key), 201),
-      (with_key("{right_key}!"), 403),
-      (new_game(key: "[\"{right_key}\"]"), 403),
-      (new_game(key: right_key), 400),
-      (with_key(right_key).replace(`"key"`, `"kye"`), 400),
-      (new_game(title: "", key: json.quote(right_key)), 400),
-      (new_game(river: river_json("Upton", "Upton"), key: json.quote(right_key)), 400),
-    ] {
-      for _ in 0..2 {
-        reply = ann.with_header("idempotency-key", "{at}").post("/games", body)
-        expect reply.status() == status and not reply.contains(right_key)
-      }
-    }
-
-    expect not ann.get("/games/{ann.get("/games").text_at("games.0.id")}").contains(right_key)
-    scenarios.send_sigterm()
-    expect scenarios.count_writes_containing(right_key) == 0
-    expect scenarios.Checkpoint {}.places_reached(right_key).is_empty()
-    expect scenarios.Checkpoint {}.was_logged("POST /games")
-  })
-}
-
-test "a key of under 16 characters stops the server before it touches its data" with scenarios {
-  short = each("", "short", "fifteen-letters", "ééééééééééééééé")
-  scenarios.run(main, autostart: false, () => {
-    ended = scenarios.run_command("FACILITATOR_KEY={short} DATA=data")
-    expect ended.exit_code == 2
-    expect ended.stderr.contains("FACILITATOR_KEY: it needs at least 16 characters")
-    expect short.is_empty() or not (ended.stdout + ended.stderr).contains(short)
-    expect scenarios.count_files_containing("games") == 0
-
-    start(["FACILITATOR_KEY= sixteen letters"])
-    expect scenarios.count_files_containing("games") > 0
-    expect sign_up("ann").post("/games", with_key(" sixteen letters")).status() == 201
-  })
-}
-
-test "with no key set, anyone starts games, whatever key they send" with scenarios {
-  with_server(() => {
-    ann = sign_up("ann")
-    for body in [new_game(), with_key(""), with_key(right_key)]
-        + not_text.map(sent => new_game(key: sent)) {
-      expect ann.post("/games", body).status() == 201
-    }
-  })
-}
-
-fn proposal(village: Str, work: Work, days: Int? = none) -> Text {
-  body = json.object().put("village", village).put("work", work.name)
-  if days is none { body.finish() } else { body.put("days", days).finish() }
-}
-
-fn offer(village: Str, days: Int) -> Text {
-  json.object().put("village", village).put("days", days).finish()
 }
 
 test "a village gives its own project what it can, and a neighbor makes up the rest"
@@ -314,19 +97,6 @@ test "two offers at once can't spend the same days" with scenarios {
 
     expect statuses.sorted() == [200, 409]
   })
-}
-
-fn invitation(village: Str) -> Text { json.object().put("village", village).finish() }
-
-// Returns the body with which a player takes the seat.
-fn invite(facilitator: TestClient, game: Str, village: Str) -> Text {
-  reply = facilitator.post("{game}/invitations", invitation(village))
-  json.object().put("code", reply.text_at("code")).finish()
-}
-
-// Returns the player's id.
-fn seat(facilitator: TestClient, game: Str, player: TestClient, village: Str) -> Text {
-  player.post("{game}/players", invite(facilitator, game, village)).text_at("id")
 }
 
 test "a player decides for their own village, and no other" with scenarios {
@@ -727,26 +497,6 @@ test "a rerun counts a neighbor's crop from its harvest too" with scenarios {
   })
 }
 
-// A project for `play_years`, to which a helper gives these days, and its own village the rest.
-data Scheduled { year: Int, village: Str, work: Work, help: (Str, Int)? = none }
-
-// Plays on until `last_year` has ended.
-fn play_years(facilitator: TestClient, game: Str, last_year: Int, schedule: [Scheduled] = []) {
-  for year in facilitator.get(game).int_at("year")..=last_year {
-    projects = "{game}/years/{year}/projects"
-    for project in schedule {
-      if project.year != year { continue }
-      proposed = facilitator.post(projects, proposal(project.village, project.work))
-      (helper, days) = project.help else continue
-      offers = "{projects}/{proposed.int_at("number")}/offers"
-      _ = facilitator.post(offers, offer(project.village, proposed.int_at("days_needed") - days))
-      expect facilitator.post(offers, offer(helper, days)).int_at("days_short") == 0
-    }
-
-    expect facilitator.post("{game}/years/{year}/flood", "").status() == 201
-  }
-}
-
 fn tallies(ann: TestClient, game: Str, year: Int) -> List<Tally> {
   reckoning = json.decode<Tallies>(ann.get("{game}/years/{year}/reckoning").body)
   expect reckoning.year == year
@@ -1003,11 +753,6 @@ test "a reckoning that races a flood or its game's deletion is whole, or isn't f
   })
 }
 
-fn numbers_of(preview: scenarios.Reply) -> model.Year {
-  expect preview.json_at("preview") == "true"
-  json.decode<model.Year>(preview.body)
-}
-
 fn losses_in(year: model.Year) -> List<Int> { year.villages.map(village => village.lost) }
 
 // What the year's projects added to each village's losses, and took from them.
@@ -1068,7 +813,7 @@ test "the facilitator rehearses a flood, and a player tries a repair against it 
     expect neglected.year == 3 and neglected.strength_by_day == first.strength_by_day
     expect neglected.villages.all(village => village.breach is not none)
     expect losses_in(neglected) == [422, 454, 442, 442]
-    places = json.decode<ShownGame>(bo.get(game).body).river.places()
+    places = json.decode<model.Valley>(bo.get(game).json_at("river")).places()
     expect places.map(place => place.bank_height) == [180, 150, 150, 150]
 
     expect bo.post("{game}/years/3/projects", proposal("Ferry", :repair_bank)).status() == 201
@@ -1365,51 +1110,6 @@ test "whatever fails, a year ends together with its report or not at all" with s
   })
 }
 
-test "people find their own games, until the facilitator deletes one or leaves" with scenarios {
-  with_server(() => {
-    (ann, bo) = (sign_up("ann"), sign_up("bo"))
-    games = [start_game(ann), start_game(ann), start_game(bo)]
-    for game in games[..2] {
-      _ = (seat(ann, game, bo, "Ferry"), ann.post("{game}/years/1/flood", ""))
-    }
-
-    expect ann.get("/games").int_at("games.size") == 2
-    expect bo.get("/games").int_at("games.size") == 3
-    expect bo.get("/games").text_at("games.1.your_village") == "Ferry"
-
-    expect bo.delete(games[0]).status() == 403 and ann.delete(games[0]).status() == 204
-    expect bo.get("{games[0]}/years/1/report").status() == 404
-    expect ann.delete("/me").status() == 204
-    expect becomes_true(1m, () => bo.get("/games").int_at("games.size") == 1)
-  })
-}
-
-test "whatever fails, a deleted account's games and seats all go, and nobody else's do"
-    with scenarios {
-  set_time_limit(2m)
-  with_server(() => {
-    (ann, bo) = (sign_up("ann"), sign_up("bo"))
-    (anns_games, bos_game) = ([start_game(ann), start_game(ann)], start_game(bo))
-    for game in anns_games {
-      _ = (seat(ann, game, bo, "Ferry"), ann.post("{game}/years/1/flood", ""))
-    }
-
-    _ = seat(bo, bos_game, ann, "Upton")
-    simulate(() => {
-      _ = ann.delete("/me")
-      wait(1s)
-    })
-
-    wait(5m)
-    expect (
-      ann.get("/games").status(),
-      bo.get("/games").int_at("games.size"),
-      bo.get("{bos_game}/players").int_at("players.size"),
-      anns_games.map(game => bo.get("{game}/years/1/report").status()),
-    ) is (401, 1, 0, [404, 404]) | (200, 3, 1, [200, 200])
-  })
-}
-
 type Parting = leaves | is_removed | game_is_deleted | facilitator_leaves
 
 test "however a player loses their seat, a repeated request no longer shows them the game"
@@ -1444,15 +1144,6 @@ test "however a player loses their seat, a repeated request no longer shows them
       repeat = write.send()
       expect repeat.status() == 409 and not repeat.contains("Upton")
     }
-  })
-}
-
-test "an old session needs the password to delete the account" with scenarios {
-  with_server(() => {
-    ann = sign_up("ann")
-    wait(day)
-    expect ann.delete("/me").status() == 403
-    expect ann.call("DELETE", "/me", `{"password":"ann password"}`).status() == 204
   })
 }
 
@@ -1575,14 +1266,5 @@ test "a player learns nothing of the seed but the floods that have come" with sc
 
     expect replies.map(reply => reply.status())
       == [201, 409, 403, 409, 200, 409, 200, 204, 403, 404, 404, 200, 200, 403, 403]
-  })
-}
-
-test "games that were given no seed get different ones, which are too large to guess"
-    with scenarios {
-  with_server(() => {
-    (ann, unseeded) = (sign_up("ann"), new_game(seed: none))
-    seeds = List.filled_by(3, _ => ann.post("/games", unseeded).int_at("seed"))
-    expect Set.of(seeds).size == 3 and seeds.any(seed => seed > 1_000_000_000_000)
   })
 }
