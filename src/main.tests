@@ -5,21 +5,22 @@
 //   games          Starting, listing and deleting games, and their titles
 //   key            The key that it takes to start a game
 //   accounts       Deleting an account
+//   village_names  Which names a river may have, and which village a typed name means
+//   players        Invitations and seats
+//   projects       Proposals, offers and cancellations
 import json { Json }
-import random
 import tasks
-import unicode
 import server/access_test { Customer }
 import server/request_search
-import server/scenarios { TestClient, anonymous, becomes_true, kill, start }
+import server/scenarios { TestClient, anonymous, kill, start }
 import server/two_worlds
 import ./model { Labor, Model, Part, Tallies, Tally, Totals }
 import ./river { Reach, River, Village }
 import ./samples { ferry, one_reach, river_json, upton }
 import ./works { Work }
 import ./scenes/steps {
-  Scheduled, invitation, invite, log_in, new_game, numbers_of, offer, path_of, play_years, proposal,
-  seat, sign_up, start_game,
+  Scheduled, invite, log_in, new_game, numbers_of, offer, path_of, play_years, proposal, seat,
+  sign_up, start_game,
 }
 
 pub fn with_server(scenario: fn()) { scenarios.run(main, scenario) }
@@ -30,203 +31,6 @@ pub fn with_server_set_to(settings: [Str], scenario: fn()) {
 
 // For a scene that starts the server itself.
 pub fn with_server_stopped(scenario: fn()) { scenarios.run(main, autostart: false, scenario) }
-
-test "a new game's names can't differ only in which I they have" with scenarios {
-  with_server(() => {
-    ann = sign_up("ann")
-    for (left, right) in [("Işık", "IŞIK"), ("İpek", "ipek"), ("Kır", "Kir")] {
-      refused = ann.post("/games", new_game(river: river_json(left, right)))
-      expect refused.status() == 400 and refused.text_at("error") == "repeated_name"
-    }
-
-    expect ann.get("/games").int_at("games.size") == 0
-    for (left, right) in [("Işık", "Isık"), ("Bélé", "Bele")] {
-      expect ann.post("/games", new_game(river: river_json(left, right))).status() == 201
-    }
-  })
-}
-
-test "a village gives its own project what it can, and a neighbor makes up the rest"
-    with scenarios {
-  with_server(() => {
-    ann = sign_up("ann")
-    game = start_game(ann)
-    projects = "{game}/years/1/projects"
-    expect ann.post(projects, proposal("Upton", :raise_bank)).int_at("days_given.Upton") == 25
-    expect ann.post(projects, proposal("Upton", :move_granary)).int_at("days_short") == 15
-    expect ann.post("{projects}/2/offers", offer("Ferry", 15)).int_at("days_short") == 0
-    expect ann.get(game).int_at("villages.1.free_days") == 15
-
-    expect ann.delete("{projects}/2").status() == 204
-    expect ann.get(game).int_at("villages.1.free_days") == 30
-  })
-}
-
-test "a refused request says why, and changes nothing" with scenarios {
-  with_server(() => {
-    ann = sign_up("ann")
-    game = start_game(ann)
-    expect ann.post("{game}/years/1/projects", proposal("Upton", :raise_bank)).status() == 201
-    before = ann.get(game).body
-    for (path, body, status, code) in [
-      ("1/projects", proposal("Upton", :raise_bank), 409, "already_planned"),
-      ("1/projects", proposal("Nowhere", :raise_bank), 400, "no_such_village"),
-      ("1/projects", proposal("Upton", :repair_bank, days: 6), 409, "too_few_days"),
-      ("2/projects", proposal("Ferry", :raise_bank), 409, "wrong_year"),
-      ("1/projects/1/offers", offer("Ferry", 1), 409, "too_many_days"),
-      ("1/projects/1/offers", offer("Ferry", -1), 400, "days"),
-      ("1/projects/2/offers", offer("Ferry", 1), 404, "not_found"),
-    ] {
-      reply = ann.post("{game}/years/{path}", body)
-      expect reply.status() == status and reply.contains(code)
-    }
-
-    expect ann.get(game).body == before
-  })
-}
-
-test "two offers at once can't spend the same days" with scenarios {
-  with_server(() => {
-    ann = sign_up("ann")
-    projects = "{start_game(ann)}/years/1/projects"
-    _ = ann.post(projects, proposal("Upton", :raise_bank, days: 0))
-    _ = ann.post(projects, proposal("Lowfield", :raise_bank, days: 0))
-    statuses = simulate(only: [], () => {
-      tasks.map_index(2, i => ann.post("{projects}/{i + 1}/offers", offer("Ferry", 20)).status())
-    })
-
-    expect statuses.sorted() == [200, 409]
-  })
-}
-
-test "a player decides for their own village, and no other" with scenarios {
-  with_server(() => {
-    (ann, bo, cy) = (sign_up("ann"), sign_up("bo"), sign_up("cy"))
-    game = start_game(ann)
-    projects = "{game}/years/1/projects"
-    _ = (seat(ann, game, bo, "Upton"), seat(ann, game, cy, "Ferry"))
-    expect cy.post(projects, proposal("Upton", :raise_bank)).status() == 403
-    expect bo.post(projects, proposal("Upton", :raise_bank, days: 20)).status() == 201
-    expect bo.post("{projects}/1/offers", offer("Ferry", 5)).status() == 403
-    expect cy.post("{projects}/1/offers", offer("Upton", 0)).status() == 403
-    expect cy.post("{projects}/1/offers", offer("Ferry", 5)).int_at("days_short") == 0
-    expect cy.delete("{projects}/1").status() == 403
-    expect bo.delete("{projects}/1").status() == 204
-  })
-}
-
-test "a player may type their village's accents either way" with scenarios {
-  (joined, apart) = ("B\u{e9}l\u{e9}", "Be\u{301}le\u{301}")
-  (name, typed) = each((joined, apart), (apart, joined))
-  with_server(() => {
-    (ann, bo, cy) = (sign_up("ann"), sign_up("bo"), sign_up("cy"))
-    game = start_game(ann, one_reach(4_000, Village { ..upton, name }))
-    projects = "{game}/years/1/projects"
-    expect bo.post("{game}/players", invite(ann, game, typed)).text_at("village") == name
-
-    proposed = bo.post(projects, proposal(typed, :raise_bank, days: 10))
-    expect proposed.status() == 201 and proposed.text_at("village") == name
-    offered = bo.post("{projects}/1/offers", offer(typed, 15))
-    expect offered.status() == 200
-    expect offered.json_at("days_given") == json.object().put(name, 15).finish()
-
-    _ = seat(ann, game, cy, "Ferry")
-    for (client, village, status, code) in [
-      (cy, name, 403, "not_your_village"),
-      (cy, typed, 403, "not_your_village"),
-      (bo, "Bele", 403, "not_your_village"),
-      (ann, "Bele", 400, "no_such_village"),
-      (ann, "b\u{e9}l\u{e9}", 400, "no_such_village"),
-    ] {
-      refused = client.post(projects, proposal(village, :repair_bank))
-      expect refused.status() == status and refused.text_at("error") == code
-    }
-  })
-}
-
-// Some letters, each with ways to type it. The last has two accents, which can come in any order.
-const typings: List<List<Text>> = [
-  ["b"],
-  ["\u{e9}", "e\u{301}"],
-  ["\u{c5}", "A\u{30a}"],
-  ["\u{130}", "I\u{307}"],
-  ["\u{439}", "\u{438}\u{306}"],
-  ["\u{1ec7}", "\u{1eb9}\u{302}", "\u{ea}\u{323}", "e\u{323}\u{302}", "e\u{302}\u{323}"],
-]
-
-fn type_out(edit rng: random.Rng, letters: [List<Text>]) -> Text {
-  var name = ""
-  for ways in letters { name += ways[rng.below(ways.size)] }
-  name
-}
-
-test "every route that takes a village's name knows it, however its accents are typed" (
-  seed: weather.Seed,
-) with scenarios {
-  set_time_limit(2m)
-  with_server(() => {
-    var rng = random.new(seed)
-    letters = List.filled_by(1 + rng.below(12), _ => typings[rng.below(typings.size)])
-    name = type_out(edit rng, letters)
-    (ann, bo) = (sign_up("ann"), sign_up("bo"))
-    game = start_game(ann, one_reach(4_000, upton, Village { ..ferry, name }))
-    projects = "{game}/years/1/projects"
-    _ = seat(ann, game, bo, type_out(edit rng, letters))
-    for (client, work) in [(bo, Work.raise_bank), (ann, Work.repair_bank)] {
-      proposed = client.post(projects, proposal(type_out(edit rng, letters), work))
-      expect proposed.text_at("village") == name
-      offered = client.post("{projects}/1/offers", offer(type_out(edit rng, letters), 3))
-      expect offered.json_at("days_given") == json.object().put(name, 3).finish()
-    }
-
-    expect bo.get(game).text_at("your_village") == name
-
-    // Case and the accents themselves still count.
-    typed = type_out(edit rng, letters)
-    for other in [unicode.upper(typed), unicode.lower(typed), "{typed}\u{300}"] {
-      if other == typed { continue }
-      for (path, body) in [
-        (copy projects, proposal(other, :move_granary)),
-        ("{projects}/1/offers", offer(other, 1)),
-        ("{game}/invitations", invitation(other)),
-      ] {
-        expect ann.post(path, body).text_at("error") == "no_such_village"
-        expect bo.post(path, body).status() == 403
-      }
-    }
-  })
-}
-
-test "a name has at most 40 characters as it's typed" with scenarios {
-  with_server(() => {
-    ann = sign_up("ann")
-    game = start_game(ann, one_reach(4_000, Village { ..upton, name: "\u{e9}".repeat(39) }))
-    for (apart, status) in [(1, 201), (2, 400)] {
-      typed = "e\u{301}".repeat(apart) + "\u{e9}".repeat(39 - apart)
-      expect ann.post("{game}/years/1/projects", proposal(typed, :raise_bank)).status() == status
-    }
-  })
-}
-
-test "only the facilitator invites players, and one who leaves sees no more" with scenarios {
-  with_server(() => {
-    (ann, bo, cy) = (sign_up("ann"), sign_up("bo"), sign_up("cy"))
-    game = start_game(ann)
-    expect bo.get(game).status() == 404
-    (bo_id, cy_id) = (seat(ann, game, bo, "Upton"), seat(ann, game, cy, "Ferry"))
-    expect bo.get(game).status() == 200 and bo.get("{game}/players").int_at("players.size") == 2
-    expect bo.post("{game}/invitations", invitation("Ferry")).status() == 403
-    expect bo.delete("{game}/invitations").status() == 403
-    expect ann.post("{game}/invitations", invitation("Nowhere")).status() == 400
-
-    expect bo.delete("{game}/players/{cy_id}").status() == 403
-    expect bo.delete("{game}/players/{bo_id}").status() == 204
-    spare = invite(ann, game, "Upton")
-    expect ann.delete("{game}/players/{cy_id}").status() == 204
-    expect cy.post("{game}/players", spare).status() == 404
-    expect bo.get(game).status() == 404 and cy.get(game).status() == 404
-  })
-}
 
 test "nothing that a facilitator does in one game shows in another of theirs" with scenarios {
   with_server(() => {
@@ -262,37 +66,6 @@ test "nothing that a facilitator does in one game shows in another of theirs" wi
     }
 
     expect cy.post("{game}/players", unused).status() == 201
-  })
-}
-
-test "an invitation seats one player, in its own game, unless it's withdrawn" with scenarios {
-  with_server(() => {
-    (ann, players) = (sign_up("ann"), [sign_up("bo"), sign_up("cy")])
-    game = start_game(ann)
-    withdrawn = invite(ann, game, "Upton")
-    expect ann.delete("{game}/invitations").status() == 204
-    expect players[0].post("{game}/players", withdrawn).status() == 404
-
-    code = invite(ann, game, "Upton")
-    expect ann.post("{game}/players", code).status() == 409
-    expect players[0].post("{start_game(ann)}/players", code).status() == 404
-    statuses = simulate(only: [], () => {
-      tasks.map_index(2, i => players[i].post("{game}/players", code).status())
-    })
-
-    expect statuses.sorted() == [201, 404]
-  })
-}
-
-test "an invitation's code is too long to guess, and isn't kept or logged" with scenarios {
-  with_server(() => {
-    (ann, since) = (sign_up("ann"), scenarios.checkpoint())
-    inviting = ann.with_header("idempotency-key", "k")
-      .new_request("POST", "{start_game(ann)}/invitations", invitation("Upton"))
-
-    code = inviting.send().text_at("code")
-    expect code.size >= 32 and not inviting.send().contains(code)
-    expect scenarios.count_writes_containing(code) == 0 and not since.was_logged(code)
   })
 }
 
@@ -1107,43 +880,6 @@ test "whatever fails, a year ends together with its report or not at all" with s
     (year, report) = (ann.get(game).int_at("year"), ann.get("{game}/years/1/report"))
     expect (year, report.status()) is (1, 404) | (2, 200)
     if reply.end is :status(201) { expect report.body == reply.body }
-  })
-}
-
-type Parting = leaves | is_removed | game_is_deleted | facilitator_leaves
-
-test "however a player loses their seat, a repeated request no longer shows them the game"
-    with scenarios {
-  parting = each(Parting.all)
-  with_server(() => {
-    (ann, bo) = (sign_up("ann"), sign_up("bo"))
-    game = start_game(ann)
-    writes = [
-      ("players", invite(ann, game, "Upton")),
-      ("years/1/projects", proposal("Upton", :raise_bank)),
-      ("years/1/projects/1/offers", offer("Upton", 3)),
-    ].map(((path, body)) => {
-      bo.with_header("idempotency-key", path).new_request("POST", "{game}/{path}", body)
-    })
-
-    replies = writes.map(write => write.send())
-    for at, write in writes {
-      expect replies[at].contains("Upton") and write.send().body == replies[at].body
-    }
-
-    bos_seat = "{game}/players/{replies[0].text_at("id")}"
-    parted = match parting {
-      :leaves => bo.delete(bos_seat)
-      :is_removed => ann.delete(bos_seat)
-      :game_is_deleted => ann.delete(game)
-      :facilitator_leaves => ann.delete("/me")
-    }
-
-    expect parted.status() == 204 and becomes_true(1m, () => bo.get(game).status() == 404)
-    for write in writes {
-      repeat = write.send()
-      expect repeat.status() == 409 and not repeat.contains("Upton")
-    }
   })
 }
 
