@@ -8,6 +8,9 @@
 //   village_names  Which names a river may have, and which village a typed name means
 //   players        Invitations and seats
 //   projects       Proposals, offers and cancellations
+//   floods         Ending a year
+//   reports        A report's numbers and sentences
+//   previews       Trying a plan before its flood
 import json { Json }
 import tasks
 import server/access_test { Customer }
@@ -15,7 +18,7 @@ import server/request_search
 import server/scenarios { TestClient, anonymous, kill, start }
 import server/two_worlds
 import ./model { Labor, Model, Part, Tallies, Tally, Totals }
-import ./river { Reach, River, Village }
+import ./river { Reach, Village }
 import ./samples { ferry, one_reach, river_json, upton }
 import ./works { Work }
 import ./scenes/steps {
@@ -66,207 +69,6 @@ test "nothing that a facilitator does in one game shows in another of theirs" wi
     }
 
     expect cy.post("{game}/players", unused).status() == 201
-  })
-}
-
-test "the facilitator sends the flood, and every player reads the same report" with scenarios {
-  with_server(() => {
-    (ann, bo) = (sign_up("ann"), sign_up("bo"))
-    game = start_game(ann)
-    _ = seat(ann, game, bo, "Upton")
-    expect ann.get(game).int_at("seed") == 7 and not bo.get(game).contains("seed")
-    _ = bo.post("{game}/years/1/projects", proposal("Upton", :raise_bank))
-    expect bo.post("{game}/years/1/flood", "").status() == 403
-    expect bo.get("{game}/years/1/report").status() == 404
-
-    report = ann.post("{game}/years/1/flood", "")
-    expect report.int_at("water.entered") == 5_200 * (51 + 76 + 102 + 128 + 102 + 76 + 51) / 100
-    expect report.int_at("water.entered")
-      == ["stored", "soaked_up", "passed_downstream"].sum(part => report.int_at("water.{part}"))
-    expect report.text_at("built.0.harmed.0.village") == "Ferry"
-    expect report.int_at("built.0.harmed.0.losses_with") == report.int_at("villages.1.lost")
-    expect report.text_at("villages.0.lowered_by.0.work") == "raise_bank"
-    expect report.text_at("villages.1.raised_by.0.village") == "Upton"
-    expect report.int_at("villages.0.raised_by.size") == 0
-    expect report.text_at("who_paid.0").starts_with("Upton's higher bank saved Upton")
-    expect bo.post("{game}/years/1/projects", proposal("Upton", :repair_bank)).status() == 409
-
-    expect ann.post("{game}/years/2/flood", "").status() == 201
-    kill()
-    start([])
-    expect bo.get("{game}/years/1/report").body == report.body
-  })
-}
-
-test "a facilitator who means to try a flood doesn't send it" with scenarios {
-  with_server(() => {
-    ann = sign_up("ann")
-    game = start_game(ann)
-    play_years(ann, game, 1)
-    _ = ann.post("{game}/years/2/projects", proposal("Upton", :raise_bank))
-    before = ann.get(game).body
-    for (query, body) in [
-      ("", `{"preview": true}`),
-      ("", `{"flood": 1}`),
-      ("", "[]"),
-      ("", "not json"),
-      ("?flood=1", `{}`),
-      ("?preview=true", ""),
-    ] {
-      expect ann.post("{game}/years/2/flood{query}", body).status() == 400
-    }
-
-    expect ann.get(game).body == before and ann.get("{game}/years/2/report").status() == 404
-    expect ann.post("{game}/years/2/flood", `{}`).status() == 201
-    expect ann.post("{game}/years/3/flood", "").status() == 201
-    expect ann.get(game).int_at("year") == 4
-  })
-}
-
-type Word = Text where it.size <= 20
-
-const empty_bodies: List<Text> = ["", `{}`, " \{\t}\r\n"]
-
-// Each query and body that says something, in whatever shape, with this word or without.
-fn requests_for_more(word: Str) -> List<(Text, Text)> {
-  (quoted, encoded) = (json.quote(word), word.percent_encode())
-  queries: List<Text> = ["?{encoded}", "?{encoded}=", "?{encoded}=1", "?flood={encoded}"]
-  bodies: List<Text> = [
-    "\{{quoted}:true}",
-    "\{{quoted}:null}",
-    "\{{quoted}:\{}}",
-    "\{}{quoted}",
-    "[{quoted}]",
-    "{encoded}=1",
-    quoted,
-    "null",
-    "0",
-    " ",
-    `{`,
-  ]
-
-  bodies.map(body => ("", body))
-    + queries.flat_map(query => empty_bodies.map(body => (query, body)))
-}
-
-test "a year ends only by a request that asks for nothing else" (word: Word, is_form: Bool)
-    with scenarios {
-  set_time_limit(2m)
-  with_server(() => {
-    ann = sign_up("ann")
-    game = start_game(ann)
-    before = ann.get(game).body
-    body_type: scenarios.BodyType = if is_form { :form } else { :json }
-    for (query, body) in requests_for_more(word) {
-      expect ann.post("{game}/years/1/flood{query}", body, body_type).status() == 400
-    }
-
-    expect ann.get(game).body == before
-    for at, body in empty_bodies {
-      expect ann.post("{game}/years/{at + 1}/flood", body, body_type).status() == 201
-    }
-  })
-}
-
-test "a flood that asks for something else gets 400 before any other refusal, or a repeat's reply"
-    with scenarios {
-  with_server(() => {
-    (ann, bo, eve) = (sign_up("ann"), sign_up("bo"), sign_up("eve"))
-    game = start_game(ann)
-    _ = seat(ann, game, bo, "Upton")
-    for (client, year, usual) in [
-      (eve, "{game}/years/1", 404),
-      (ann, "{game}0/years/1", 404),
-      (bo, "{game}/years/1", 403),
-      (ann, "{game}/years/2", 409),
-      (ann.with_header("idempotency-key", "k"), "{game}/years/1", 201),
-    ] {
-      expect client.post("{year}/flood", "").status() == usual
-      expect client.post("{year}/flood", `{"preview":true}`).status() == 400
-      expect client.post("{year}/flood?flood=1", "").status() == 400
-    }
-  })
-}
-
-// A narrow reach, where a small Upton has no bank, so that the numbers are easy to follow.
-fn small_river(granary: river.GranarySite) -> River {
-  small = Village { ..upton, fields: 10, homes: 25, bank_height: 0, granary }
-  River { reaches: [Reach { width: 10, inflow: 1_000, villages: [small, ferry] }] }
-}
-
-test "a report that was worked out by hand" with scenarios {
-  with_server(() => {
-    ann = sign_up("ann")
-    game = start_game(ann, small_river(granary: :riverside))
-    year = "{game}/years/1"
-    _ = ann.post("{year}/projects", proposal("Upton", :move_granary))
-    _ = ann.post("{year}/projects", proposal("Ferry", :repair_bank, days: 3))
-    report = ann.post("{year}/flood", "")
-
-    // Upton's fields stand in 25, 45, 68, 93, 92, 82 and 72 cm, and soak up 10 cm each day.
-    expect report.json_at("water")
-      == `{"entered":5860,"stored":620,"soaked_up":700,"passed_downstream":4540}`
-    expect report.json_at("villages.0.losses") == `{"crops":88,"homes":63,"granary":0}`
-    expect report.int_at("villages.0.lost_with_no_new_works") == 93 + 63 + 100
-    expect report.int_at("villages.0.harvest") == 95
-    expect report.int_at("villages.0.lowered_by.0.sacks") == 105
-    expect report.int_at("built.size") == 1 and report.int_at("built.0.harvest_given_up") == 5
-    expect report.json_at("lapsed")
-      == `[{"number":2,"village":"Ferry","work":"repair_bank","days_needed":10,"days_short":7,`
-        + `"days_given":{"Ferry":3}}]`
-    expect ann.get(game).int_at("villages.0.sacks") == 95 - 88 - 63
-  })
-}
-
-test "a village whose whole crop drowns ends on nothing, wherever its granary is" with scenarios {
-  with_server(() => {
-    ann = sign_up("ann")
-    game = start_game(
-      ann,
-      one_reach(
-        4_000,
-        Village { ..upton, homes: 0, bank_height: 0, granary: :hill },
-        Village { ..ferry, homes: 0, bank_height: 0 },
-      ),
-    )
-
-    report = ann.post("{game}/years/1/flood", "")
-    for at, harvest in [190, 200] {
-      expect report.int_at("villages.{at}.deepest") == 160
-      for field in ["harvest", "losses.crops", "lost"] {
-        expect report.int_at("villages.{at}.{field}") == harvest
-      }
-
-      expect ann.get(game).int_at("villages.{at}.sacks") == 0
-    }
-  })
-}
-
-test "a granary that comes down is blamed for the larger harvest's losses too" with scenarios {
-  with_server(() => {
-    ann = sign_up("ann")
-    game = start_game(ann, small_river(granary: :hill))
-    expect ann.post("{game}/years/1/projects", proposal("Upton", :move_granary)).status() == 201
-    report = ann.post("{game}/years/1/flood", "")
-    expect report.int_at("villages.0.harvest") == 100
-    expect report.json_at("villages.0.losses") == `{"crops":93,"homes":63,"granary":100}`
-    expect report.int_at("villages.0.lost_with_no_new_works") == 151
-    expect report.int_at("villages.0.raised_by.0.sacks") == 105
-    expect report.int_at("built.0.harvest_given_up") == -5
-  })
-}
-
-test "a rerun counts a neighbor's crop from its harvest too" with scenarios {
-  with_server(() => {
-    ann = sign_up("ann")
-    game = start_game(ann, one_reach(4_000, upton, Village { ..ferry, granary: :hill }))
-    expect ann.post("{game}/years/1/projects", proposal("Upton", :raise_bank)).status() == 201
-    report = ann.post("{game}/years/1/flood", "")
-    expect report.int_at("villages.1.deepest") == 79 and report.int_at("villages.1.harvest") == 190
-    expect report.json_at("villages.1.losses") == `{"crops":150,"homes":58,"granary":0}`
-    expect report.int_at("built.0.harmed.0.losses_without") == 121
-    expect report.int_at("villages.1.raised_by.0.sacks") == 87
-    expect report.int_at("villages.0.lowered_by.0.sacks") == 217
   })
 }
 
@@ -526,187 +328,6 @@ test "a reckoning that races a flood or its game's deletion is whole, or isn't f
   })
 }
 
-fn losses_in(year: model.Year) -> List<Int> { year.villages.map(village => village.lost) }
-
-// What the year's projects added to each village's losses, and took from them.
-fn blame_in(year: model.Year) -> List<(Int, Int)> {
-  year.villages.map(village => {
-    (village.raised_by.sum(reason => reason.sacks), village.lowered_by.sum(reason => reason.sacks))
-  })
-}
-
-test "a player tries the plan against an average flood, before and after helping" with scenarios {
-  with_server(() => {
-    (ann, bo) = (sign_up("ann"), sign_up("bo"))
-    game = start_game(ann)
-    year = "{game}/years/1"
-    _ = seat(ann, game, bo, "Ferry")
-    _ = ann.post("{year}/projects", proposal("Upton", :raise_bank, days: 20))
-    before = ann.get(game).body
-    unaided = numbers_of(bo.get("{year}/preview"))
-    expect unaided.year == 1 and unaided.strength_by_day == [40, 60, 80, 100, 80, 60, 40]
-    expect unaided.built.is_empty() and unaided.lapsed.map(job => job.work) == [:raise_bank]
-    expect losses_in(unaided) == [32, 32, 92, 92]
-    expect ann.get(game).body == before and ann.get(game).int_at("projects.0.days_short") == 5
-    expect bo.get("{year}/report").status() == 404
-
-    expect bo.post("{year}/projects/1/offers", offer("Ferry", 5)).status() == 200
-    aided = numbers_of(bo.get("{year}/preview"))
-    expect aided.built.map(each => each.project.work) == [:raise_bank] and aided.lapsed.is_empty()
-    expect losses_in(aided) == [0, 50, 98, 98]
-    expect blame_in(aided) == [(0, 32), (18, 0), (6, 0), (6, 0)]
-    expect aided.water
-      == model.Water { entered: 23_920, stored: 560, soaked_up: 2_780, passed_downstream: 20_580 }
-  })
-}
-
-// The report that a preview foretells.
-fn less_its_mark(preview: scenarios.Reply) -> Text {
-  expect preview.body.starts_with(`{"preview":true,`)
-  preview.body.replace(`"preview":true,`, "")
-}
-
-test "the facilitator rehearses a flood, and a player tries a repair against it later"
-    with scenarios {
-  with_server(() => {
-    (ann, bo) = (sign_up("ann"), sign_up("bo"))
-    game = start_game(ann)
-    _ = seat(ann, game, bo, "Ferry")
-    _ = ann.post("{game}/years/1/projects", proposal("Upton", :raise_bank, days: 20))
-    _ = bo.post("{game}/years/1/projects/1/offers", offer("Ferry", 5))
-    rehearsal = ann.get("{game}/years/1/preview?flood=1")
-    first = numbers_of(rehearsal)
-    expect first.strength_by_day == [51, 76, 102, 128, 102, 76, 51]
-    expect losses_in(first) == [30, 336, 365, 365]
-    expect ann.post("{game}/years/1/flood", "").body == less_its_mark(rehearsal)
-    expect bo.get("{game}/years/1/report").body == less_its_mark(rehearsal)
-
-    play_years(ann, game, 2)
-    neglected = numbers_of(bo.get("{game}/years/3/preview?flood=1"))
-    expect neglected.year == 3 and neglected.strength_by_day == first.strength_by_day
-    expect neglected.villages.all(village => village.breach is not none)
-    expect losses_in(neglected) == [422, 454, 442, 442]
-    places = json.decode<model.Valley>(bo.get(game).json_at("river")).places()
-    expect places.map(place => place.bank_height) == [180, 150, 150, 150]
-
-    expect bo.post("{game}/years/3/projects", proposal("Ferry", :repair_bank)).status() == 201
-    repaired = numbers_of(bo.get("{game}/years/3/preview?flood=1"))
-    expect repaired.villages[1].breach is none and losses_in(repaired) == [470, 30, 468, 468]
-    expect blame_in(repaired) == [(48, 0), (0, 424), (26, 0), (26, 0)]
-  })
-}
-
-test "a granary that comes down is told with the harvest that it gains" with scenarios {
-  with_server(() => {
-    ann = sign_up("ann")
-    river = one_reach(3_200, Village { ..upton, homes: 0, granary: :hill })
-    year = "{start_game(ann, river)}/years/1"
-    _ = ann.post("{year}/projects", proposal("Upton", :move_granary))
-    (tried, sent) = (ann.get("{year}/preview?flood=1"), ann.post("{year}/flood", ""))
-    kill()
-    start([])
-    for reply in [tried, sent, ann.get("{year}/report")] {
-      expect reply.int_at("built.0.harvest_given_up") == -10
-      expect reply.text_at("who_paid.0")
-        == "Upton's granary move saved nobody anything this year. In flood losses, it cost Upton 2 "
-          + "sacks. The work took 20 days from Upton. Upton gained 10 sacks of harvest by it."
-    }
-  })
-}
-
-test "the facilitator may try any year's flood, and a player only those that have come"
-    with scenarios {
-  year = each(1, 3, 50)
-  with_server(() => {
-    (ann, bo) = (sign_up("ann"), sign_up("bo"))
-    game = start_game(ann)
-    _ = seat(ann, game, bo, "Ferry")
-    play_years(ann, game, year - 1)
-    for tried in 1..=50 {
-      path = "{game}/years/{year}/preview?flood={tried}"
-      (anns, bos) = (ann.get(path), bo.get(path))
-      expect anns.json_at("strength_by_day")
-        == json.encode(weather.flood_of(7, tried).strength_by_day)
-      if tried < year {
-        expect bos.body == anns.body
-      } else {
-        expect bos.status() == 403 and bos.text_at("error") == "not_the_facilitator"
-      }
-    }
-
-    // Naming a later year in the path doesn't make its floods past ones.
-    expect bo.get("{game}/years/{year + 1}/preview?flood={year}").text_at("error") == "wrong_year"
-  })
-}
-
-test "a flood is chosen by a whole number from 1 to 50, and nothing else" with scenarios {
-  with_server(() => {
-    ann = sign_up("ann")
-    game = start_game(ann)
-    play_years(ann, game, 2)
-    for flood in [
-      "0", "51", "1.5", "big", "", "-1", "1e1", "%201", "1&flood=2", "18446744073709551617",
-    ] {
-      refused = ann.get("{game}/years/3/preview?flood={flood}")
-      expect refused.status() == 400 and refused.text_at("field") == "flood"
-    }
-  })
-}
-
-test "a preview is refused just as a proposal is" with scenarios {
-  with_server(() => {
-    (ann, bo, eve) = (sign_up("ann"), sign_up("bo"), sign_up("eve"))
-    (game, finished) = (start_game(ann), start_game(ann))
-    bo_id = seat(ann, game, bo, "Ferry")
-    play_years(ann, game, 2)
-    play_years(ann, finished, 50)
-    expect bo.get("{game}/years/3/preview").status() == 200
-    expect ann.delete("{game}/players/{bo_id}").status() == 204
-    for (client, year, status, code) in [
-      (ann, "{game}/years/2", 409, "wrong_year"),
-      (ann, "{game}/years/4", 409, "wrong_year"),
-      (ann, "{game}/years/-1", 409, "wrong_year"),
-      (ann, "{finished}/years/50", 409, "game_over"),
-      (ann, "{finished}/years/51", 409, "game_over"),
-      (eve, "{game}/years/3", 404, "not_found"),
-      (eve, "{game}/years/4", 404, "not_found"),
-      (eve, "{finished}/years/51", 404, "not_found"),
-      (bo, "{game}/years/3", 404, "not_found"),
-    ] {
-      refused = client.get("{year}/preview")
-      expect refused.status() == status and refused.text_at("error") == code
-      expect refused.body == client.post("{year}/projects", proposal("Ferry", :raise_bank)).body
-    }
-  })
-}
-
-test "a preview that races an offer and the flood is of one moment, and disturbs neither"
-    with scenarios {
-  with_server(() => {
-    (ann, bo) = (sign_up("ann"), sign_up("bo"))
-    game = start_game(ann)
-    year = "{game}/years/1"
-    _ = seat(ann, game, bo, "Ferry")
-    _ = ann.post("{year}/projects", proposal("Upton", :raise_bank, days: 20))
-    _ = bo.post("{year}/projects/1/offers", offer("Ferry", 5))
-    built = ann.get("{year}/preview?flood=1")
-    _ = bo.post("{year}/projects/1/offers", offer("Ferry", 0))
-    lapsed = ann.get("{year}/preview?flood=1")
-    calls = [
-      ann.new_request("GET", "{year}/preview?flood=1", ""),
-      bo.new_request("GET", "{year}/preview?flood=1", ""),
-      bo.new_request("POST", "{year}/projects/1/offers", offer("Ferry", 5)),
-      ann.new_request("POST", "{year}/flood", ""),
-    ]
-
-    replies = simulate(only: [], () => tasks.map_index(4, i => calls[i].send()))
-    expect [built.body, lapsed.body].has(replies[0].body)
-      or replies[0].text_at("error") == "wrong_year"
-    expect (replies[1].status(), replies[2].status()) is (403 | 409, 200 | 409)
-    expect replies[3].body == less_its_mark(if replies[2].status() == 200 { built } else { lapsed })
-  })
-}
-
 // Ann facilitates, Bo plays for Upton, Cy for Ferry, and Eve isn't in the game.
 type Person = ann | bo | cy | eve
 
@@ -852,34 +473,6 @@ test "whoever makes whatever moves, the replies agree with the plain model" (mov
       expect json.decode<Tallies>(reckoning.body) == plain.reckon(at + 1)
       expect json.decode<Totals>(reckoning.body) == plain.totals(at + 1)
     }
-  })
-}
-
-test "a year's flood comes once, and builds a racing project only if that was accepted"
-    with scenarios {
-  with_server(() => {
-    ann = sign_up("ann")
-    game = start_game(ann)
-    calls = [("flood", ""), ("flood", ""), ("projects", proposal("Upton", :raise_bank))]
-    statuses = simulate(only: [], () => {
-      tasks.map_index(3, i => ann.post("{game}/years/1/{calls[i].0}", calls[i].1).status())
-    })
-
-    expect statuses[..2].sorted() == [201, 409]
-    built = ann.get("{game}/years/1/report").int_at("built.size")
-    expect (statuses[2], built) is (201, 1) | (409, 0)
-    expect ann.get(game).int_at("year") == 2 and ann.get(game).int_at("projects.size") == 0
-  })
-}
-
-test "whatever fails, a year ends together with its report or not at all" with scenarios {
-  with_server(() => {
-    ann = sign_up("ann")
-    game = start_game(ann)
-    reply = simulate(() => ann.post("{game}/years/1/flood", ""))
-    (year, report) = (ann.get(game).int_at("year"), ann.get("{game}/years/1/report"))
-    expect (year, report.status()) is (1, 404) | (2, 200)
-    if reply.end is :status(201) { expect report.body == reply.body }
   })
 }
 
