@@ -2,7 +2,8 @@
 import json
 import server/scenarios { becomes_true, kill, start }
 import ../main { with_server }
-import ../samples { four_villages, river_json }
+import ../river { Reach, River, Village }
+import ../samples { ferry, four_villages, one_reach, river_json, upton }
 import ./steps { new_game, path_of, seat, sign_up, start_game }
 
 test "a facilitator's river is kept, with its defaults filled in" with scenarios {
@@ -22,6 +23,21 @@ test "a facilitator's river is kept, with its defaults filled in" with scenarios
 
     refused = ann.post("/games", new_game(river: river_json("Upton", "Upton")))
     expect refused.status() == 400 and refused.contains("repeated_name")
+  })
+}
+
+test "a river with several flaws is refused for the first of them" with scenarios {
+  with_server(() => {
+    ann = sign_up("ann")
+    for (dry, code) in [
+      (River { reaches: List.filled(13, Reach {}) }, "too_long"),
+      (River { reaches: [Reach { villages: [upton] }] }, "too_few_villages"),
+      (one_reach(0, upton, Village { ..ferry, name: "UPTON" }), "repeated_name"),
+      (one_reach(0), "no_water"),
+    ] {
+      refused = ann.post("/games", new_game(river: json.encode(dry)))
+      expect refused.status() == 400 and refused.text_at("error") == code
+    }
   })
 }
 
@@ -76,6 +92,15 @@ test "a game is started once for each idempotency key, even across a crash" with
     kill()
     start([])
     expect ann.post("/games", new_game()).text_at("id") == first.text_at("id")
+  })
+}
+
+test "a game is deleted even by a request that asks for a preview" with scenarios {
+  with_server(() => {
+    ann = sign_up("ann")
+    game = start_game(ann, one_reach(4_000))
+    expect ann.delete("{game}?preview=true").status() == 204
+    expect ann.get(game).status() == 404
   })
 }
 

@@ -2,6 +2,7 @@
 import tasks
 import server/scenarios { becomes_true }
 import ../main { with_server }
+import ../samples { one_reach }
 import ./steps { invitation, invite, offer, proposal, seat, sign_up, start_game }
 
 test "only the facilitator invites players, and one who leaves sees no more" with scenarios {
@@ -40,6 +41,27 @@ test "an invitation seats one player, in its own game, unless it's withdrawn" wi
     })
 
     expect statuses.sorted() == [201, 404]
+  })
+}
+
+test "a second invitation moves a player, and their project stays with its village" with scenarios {
+  with_server(() => {
+    (ann, bo) = (sign_up("ann"), sign_up("bo"))
+    game = start_game(ann, one_reach(4_000))
+    projects = "{game}/years/1/projects"
+    bo_id = seat(ann, game, bo, "Upton")
+    expect bo.post(projects, proposal("Upton", :raise_bank)).int_at("number") == 1
+    expect bo.post("{game}/players", invite(ann, game, "Ferry")).status() == 201
+
+    listed = ann.get("{game}/players")
+    expect listed.int_at("players.size") == 1 and listed.text_at("players.0.id") == bo_id
+    expect listed.text_at("players.0.village") == "Ferry"
+    expect bo.get(game).json_at("projects.0.days_given") == `{"Upton":25}`
+
+    refused = bo.delete("{projects}/1")
+    expect refused.status() == 403 and refused.text_at("error") == "not_your_village"
+    proposed = bo.post(projects, proposal("Ferry", :raise_bank))
+    expect proposed.status() == 201 and proposed.int_at("number") == 2
   })
 }
 

@@ -4,6 +4,7 @@ import tasks
 import server/scenarios
 import ../main { with_server }
 import ../model
+import ../samples { one_reach }
 import ../weather
 import ./steps { numbers_of, offer, play_years, proposal, seat, sign_up, start_game }
 
@@ -113,6 +114,15 @@ test "a flood is chosen by a whole number from 1 to 50, and nothing else" with s
       refused = ann.get("{game}/years/3/preview?flood={flood}")
       expect refused.status() == 400 and refused.text_at("field") == "flood"
     }
+  })
+}
+
+test "a preview ignores a misspelled query" with scenarios {
+  with_server(() => {
+    ann = sign_up("ann")
+    preview = "{start_game(ann, one_reach(4_000))}/years/1/preview"
+    misspelled = ann.get("{preview}?Flood=1")
+    expect misspelled.status() == 200 and misspelled.body == ann.get(preview).body
   })
 }
 

@@ -2,6 +2,9 @@
 import tasks
 import server/scenarios
 import ../main { with_server }
+import ../river { Village }
+import ../samples { one_reach, upton }
+import ../works { Work }
 import ./steps { offer, proposal, seat, sign_up, start_game }
 
 test "a village gives its own project what it can, and a neighbor makes up the rest"
@@ -56,6 +59,23 @@ test "a refused request says why, and changes nothing" with scenarios {
     }
 
     expect ann.get(game).body == before
+  })
+}
+
+test "a work that can't be done isn't listed, and its refusal says why" with scenarios {
+  with_server(() => {
+    ann = sign_up("ann")
+    river = one_reach(4_000, Village { ..upton, bank_height: 1_971, bank_wear: 0, fields: 5 })
+    game = start_game(ann, river)
+    expect ann.get(game).json_at("villages.0.possible_works") == `{"move_granary":20}`
+    for (work, code) in [
+      (Work.raise_bank, "bank_at_its_highest"),
+      (Work.repair_bank, "bank_is_sound"),
+      (Work.set_aside_wetland, "too_few_fields"),
+    ] {
+      refused = ann.post("{game}/years/1/projects", proposal("Upton", work))
+      expect refused.status() == 409 and refused.text_at("error") == code
+    }
   })
 }
 

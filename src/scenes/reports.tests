@@ -3,7 +3,7 @@ import server/scenarios { kill, start }
 import ../main { with_server }
 import ../river { Reach, River, Village }
 import ../samples { ferry, one_reach, upton }
-import ./steps { proposal, sign_up, start_game }
+import ./steps { offer, proposal, sign_up, start_game }
 
 // A narrow reach, where a small Upton has no bank, so that the numbers are easy to follow.
 fn small_river(granary: river.GranarySite) -> River {
@@ -102,5 +102,23 @@ test "a granary that comes down is told with the harvest that it gains" with sce
         == "Upton's granary move saved nobody anything this year. In flood losses, it cost Upton 2 "
           + "sacks. The work took 20 days from Upton. Upton gained 10 sacks of harvest by it."
     }
+  })
+}
+
+test "a helper can finish a project to which its own village gave no days" with scenarios {
+  with_server(() => {
+    ann = sign_up("ann")
+    game = start_game(ann, one_reach(4_000))
+    _ = ann.post("{game}/years/1/projects", proposal("Upton", :set_aside_wetland, days: 0))
+    _ = ann.post("{game}/years/1/projects/1/offers", offer("Ferry", 20))
+    report = ann.post("{game}/years/1/flood", "")
+    expect report.int_at("built.size") == 1 and report.int_at("who_paid.size") == 1
+    expect report.text_at("who_paid.0")
+      == "Upton's new wetland saved Upton 157 sacks and Ferry 143 sacks. The work took 20 days "
+        + "from Ferry. Upton gave up 30 sacks of its harvest for it."
+
+    after = ann.get(game)
+    expect after.int_at("river.reaches.0.villages.0.fields") == 17
+    expect after.int_at("river.reaches.0.villages.0.wetland") == 3
   })
 }

@@ -25,6 +25,30 @@ test "a new game's names can't differ only in which I they have" with scenarios 
   })
 }
 
+test "an unknown name gets the same 400 on every route, but a 403 or a 404 comes first"
+    with scenarios {
+  with_server(() => {
+    (ann, bo) = (sign_up("ann"), sign_up("bo"))
+    game = start_game(ann, one_reach(4_000))
+    _ = seat(ann, game, bo, "Upton")
+    expect bo.post("{game}/years/1/projects", proposal("Upton", :raise_bank)).int_at("number") == 1
+
+    unknown = ann.post("{game}/invitations", invitation("Nowhere"))
+    expect unknown.text_at("error") == "no_such_village"
+    expect unknown.text_at("message") == "No village has that name."
+    for (path, body, anns_status, bos_code) in [
+      ("years/1/projects", proposal("Nowhere", :raise_bank), 400, "not_your_village"),
+      ("years/1/projects/1/offers", offer("Nowhere", 1), 400, "not_your_village"),
+      ("years/1/projects/9/offers", offer("Nowhere", 1), 404, "not_your_village"),
+      ("invitations", invitation("Nowhere"), 400, "not_the_facilitator"),
+    ] {
+      (anns, bos) = (ann.post("{game}/{path}", body), bo.post("{game}/{path}", body))
+      expect anns.status() == anns_status and (anns.body == unknown.body) == (anns_status == 400)
+      expect bos.status() == 403 and bos.text_at("error") == bos_code
+    }
+  })
+}
+
 test "a player may type their village's accents either way" with scenarios {
   (joined, apart) = ("B\u{e9}l\u{e9}", "Be\u{301}le\u{301}")
   (name, typed) = each((joined, apart), (apart, joined))
