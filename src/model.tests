@@ -332,16 +332,18 @@ pub fn Model.cancel(edit self, number: Int) -> Bool {
   true
 }
 
-pub data Part is Json { village: Text, sacks: Int, this_year: Int }
-pub data Labor is Json { village: Text, days: Int }
+pub data Part { village: Text, sacks: Int, this_year: Int }
+pub data Labor { village: Text, days: Int }
 
-// All of a village's reckoning but its story and its totals.
+// All of a village's reckoning but its story.
 pub data Tally {
   name: Text,
   raised_by: List<Part> = [],
   lowered_by: List<Part> = [],
   helped_by: List<Labor> = [],
   harvest_given_up: Int = 0,
+  lost: Int,
+  lost_with_no_lasting_works: Int,
 }
 
 pub data Tallies is Json { year: Int, villages: List<Tally> }
@@ -364,7 +366,14 @@ fn played_again(seasons: [Season], left_out: [Text]) -> List<List<Land>> {
 pub fn Model.reckon(self, year: Int) -> Tallies {
   seasons = @seasons[..year]
   (real, done) = (played_again(seasons, []), seasons.flat_map(season => season.done))
-  var villages = @valley.places().map(place => Tally { name: place.name })
+  everyone = @valley.places().map(place => place.name)
+  bare = played_again(seasons, everyone)
+  var villages = List.filled_by(everyone.size, at => Tally {
+    name: everyone[at],
+    lost: real.sum(lands => lands[at].lost()),
+    lost_with_no_lasting_works: bare.sum(lands => lands[at].lost()),
+  })
+
   for other in @valley.places() {
     replayed = played_again(seasons, [other.name])
     for at, edit tally in villages {
@@ -398,18 +407,4 @@ fn add_part(edit parts: List<Part>, village: Str, changes: [Int]) {
   if sacks == 0 { return }
   this_year = max(changes[changes.size - 1], 0)
   parts.insert(parts.count(other => other.sacks >= sacks), Part { village, sacks, this_year })
-}
-
-pub data Total { lost: Int, lost_with_no_lasting_works: Int }
-pub data Totals is Json { villages: List<Total> }
-
-pub fn Model.totals(self, year: Int) -> Totals {
-  everyone = @valley.places().map(place => place.name)
-  (real, bare) = (played_again(@seasons[..year], []), played_again(@seasons[..year], everyone))
-  Totals {
-    villages: List.filled_by(everyone.size, at => Total {
-      lost: real.sum(lands => lands[at].lost()),
-      lost_with_no_lasting_works: bare.sum(lands => lands[at].lost()),
-    }),
-  }
 }

@@ -2,42 +2,26 @@
 import random { Rng }
 import ./drawn { draw_move, draw_river }
 import ./game { Game }
-import ./model { Model, Tally, Totals }
+import ./model { Model, Tallies, Tally }
 import ./reckoning_view
 import ./river { Village }
 import ./samples { ferry, four_villages, one_reach, upton }
 import ./weather { Seed }
 import ./works
 
-fn tally_of(balance: Balance) -> Tally {
-  Tally {
-    name: balance.name,
-    raised_by: json.decode<List<model.Part>>(json.encode(balance.raised_by)),
-    lowered_by: json.decode<List<model.Part>>(json.encode(balance.lowered_by)),
-    helped_by: json.decode<List<model.Labor>>(json.encode(balance.helped_by)),
-    harvest_given_up: balance.harvest_given_up,
-  }
-}
-
 // A village is told its two totals just when they differ, whoever is blamed.
-fn expect_totals(past: History, totals: Totals) {
-  view = reckoning_view.of(past)
-  for at, total in totals.villages {
-    (name, story) = (view.villages[at].name, view.villages[at].story)
-    if total.lost == total.lost_with_no_lasting_works {
-      expect not story.contains("would have lost")
-      continue
-    }
-
-    expect not story.contains("nothing to tell")
-    expect story.ends_with(
-      "{name} has lost {total.lost.with_noun("sack", "sacks")} in all, and would have lost "
-        + "{total.lost_with_no_lasting_works.with_noun("sack", "sacks")} with no lasting works in "
-        + "the valley."
-    )
+fn expect_told(story: Str, tally: Tally) {
+  if tally.lost == tally.lost_with_no_lasting_works {
+    expect not story.contains("would have lost")
+    return
   }
 
-  expect json.decode<Totals>(json.encode(view)) == totals
+  expect not story.contains("nothing to tell")
+  expect story.ends_with(
+    "{tally.name} has lost {tally.lost.with_noun("sack", "sacks")} in all, and would have lost "
+      + "{tally.lost_with_no_lasting_works.with_noun("sack", "sacks")} with no lasting works in "
+      + "the valley."
+  )
 }
 
 // Ends a year in both, and returns its reckoning, on which they have to agree.
@@ -47,10 +31,11 @@ fn reckon_year(edit game: Game, edit plain: Model, edit past: History) -> List<T
   if past.years.is_empty() { past.river = history.first_river(game.river, report) }
   past.years.push(history.year_of(report))
 
-  tallies = make(past).map(balance => tally_of(balance))
-  expect tallies == plain.reckon(past.years.size).villages
-  expect_totals(past, plain.totals(past.years.size))
-  tallies
+  view = reckoning_view.of(past)
+  tallies = json.decode<Tallies>(json.encode(view))
+  expect tallies == plain.reckon(past.years.size)
+  for at, tally in tallies.villages { expect_told(view.villages[at].story, tally) }
+  tallies.villages
 }
 
 // Drawn moves alone seldom finish a project with help from more than one neighbor.

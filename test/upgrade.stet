@@ -40,11 +40,11 @@ data Balance {
   lowered_by: List<Share> = [],
   helped_by: List<Help> = [],
   harvest_given_up: Int = 0,
+  lost: Int,
+  lost_with_no_lasting_works: Int,
 }
 
 data Reckoning is Json { who_paid: List<Text>, villages: List<Balance> }
-data Total { story: Text, lost: Int, lost_with_no_lasting_works: Int }
-data Totals is Json { villages: List<Total> }
 
 fn start(data_folder: Literal, files: [(Str, [u8])]) -> exec.Child {
   folder: Path = "{data_folder}"
@@ -127,26 +127,23 @@ fn id_of(api: web.Client, title: Str) -> Text {
   (games.first_where(game => game.title == title) else panic("a game is gone")).id
 }
 
-// Returns each village's story.
-fn check_totals(api: web.Client, id: Str, year: Int, expected: [(Int, Int)]) -> List<Text> {
-  totals = api.get_json<Totals>("/games/{id}/years/{year}/reckoning").villages
-  if totals.map(total => (total.lost, total.lost_with_no_lasting_works)) != expected {
-    panic("a saved game's total losses are wrong")
-  }
-
-  totals.map(total => total.story)
-}
-
 fn check_reckonings() {
   server = start("before_reckonings", saved_before_reckonings)
   api = log_in()
 
   // Upton's raise broke Ferry's bank in year 1, and Upton repaired what was left in year 2.
   broken = api.get_json<Reckoning>("/games/{id_of(api, "Broken bank")}/years/2/reckoning")
-  upton = Balance { lowered_by: [Share { village: "Upton", sacks: 38, this_year: 18 }] }
+  upton = Balance {
+    lowered_by: [Share { village: "Upton", sacks: 38, this_year: 18 }],
+    lost: 0,
+    lost_with_no_lasting_works: 38,
+  }
+
   ferry = Balance {
     raised_by: [Share { village: "Upton", sacks: 212, this_year: 120 }],
     helped_by: [Help { village: "Upton", days: 7 }],
+    lost: 212,
+    lost_with_no_lasting_works: 0,
   }
 
   if broken.villages != [upton, ferry] { panic("a saved game's reckoning is wrong") }
@@ -154,12 +151,11 @@ fn check_reckonings() {
   // Today's rule would take 190 sacks from Upton, whether or not Ferry had raised its bank.
   id = id_of(api, "Earlier crop rule")
   drowned = api.get_json<Reckoning>("/games/{id}/years/1/reckoning")
-  if drowned.villages != [Balance {}, Balance {}]
+  if drowned.villages != [190, 200].map(lost => Balance { lost, lost_with_no_lasting_works: lost })
       or drowned.who_paid != ["Ferry's works have changed nobody's losses."] {
     panic("a village is blamed for the change of rule")
   }
 
-  _ = check_totals(api, id, 1, [(190, 190), (200, 200)])
   if api.get_json<Report>("/games/{id}/years/1/report").villages[0].losses.crops != 200 {
     panic("the past changed")
   }
@@ -188,9 +184,19 @@ fn check_granary(api: web.Client) {
 
 fn check_two_raises(api: web.Client) {
   id = id_of(api, "Two raises")
-  _ = check_totals(api, id, 1, [(50, 247), (50, 247), (200, 172)])
-  stories = check_totals(api, id, 2, [(98, 371), (98, 371), (400, 372)])
-  if not stories[2].starts_with("Lowfield has lost 400 sacks in all, and would have lost 372") {
+  for (year, totals) in [
+    (1, [(50, 247), (50, 247), (200, 172)]),
+    (2, [(98, 371), (98, 371), (400, 372)]),
+  ] {
+    balances = api.get_json<Reckoning>("/games/{id}/years/{year}/reckoning").villages
+    if balances.map(each => (each.lost, each.lost_with_no_lasting_works)) != totals {
+      panic("a saved game's total losses are wrong")
+    }
+  }
+
+  last = json.parse(api.get("/games/{id}/years/2/reckoning").full_body())
+  story = last.at("villages").item(2).at("story").text()
+  if not story.starts_with("Lowfield has lost 400 sacks in all, and would have lost 372") {
     panic("a saved game's village isn't told of its harm")
   }
 }

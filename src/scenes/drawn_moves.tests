@@ -2,7 +2,7 @@
 import json { Json }
 import server/scenarios { TestClient, kill, start }
 import ../main { with_server }
-import ../model { Model, Tallies, Totals }
+import ../model { Model, Tallies }
 import ../samples
 import ../weather
 import ../works { Work }
@@ -151,7 +151,6 @@ test "whoever makes whatever moves, the replies agree with the plain model" (mov
       expect clients[2].get("{game}/years/{at + 1}/report").body == report
       reckoning = clients[2].get("{game}/years/{at + 1}/reckoning")
       expect json.decode<Tallies>(reckoning.body) == plain.reckon(at + 1)
-      expect json.decode<Totals>(reckoning.body) == plain.totals(at + 1)
     }
   })
 }

@@ -3,7 +3,7 @@ import json
 import tasks
 import server/scenarios { TestClient, anonymous, kill, start }
 import ../main { with_server }
-import ../model { Labor, Part, Tallies, Tally, Totals }
+import ../model { Labor, Part, Tallies, Tally }
 import ../river { Reach, Village }
 import ../samples { ferry, one_reach, upton }
 import ./steps { Scheduled, offer, play_years, proposal, seat, sign_up, start_game }
@@ -14,10 +14,9 @@ fn tallies(ann: TestClient, game: Str, year: Int) -> List<Tally> {
   reckoning.villages
 }
 
-// What each village lost, and would have lost with no lasting works.
-fn totals(ann: TestClient, game: Str, year: Int) -> List<(Int, Int)> {
-  reckoning = json.decode<Totals>(ann.get("{game}/years/{year}/reckoning").body)
-  reckoning.villages.map(total => (total.lost, total.lost_with_no_lasting_works))
+// A tally that names nobody. `without` is what the village would have lost with no lasting works.
+fn losing(name: Str, lost: Int, without: Int) -> Tally {
+  Tally { name, lost, lost_with_no_lasting_works: without }
 }
 
 fn by_upton(sacks: Int, this_year: Int) -> List<Part> {
@@ -50,20 +49,26 @@ test "a higher bank goes on costing the neighbors, and nobody is blamed for a re
     game = start_game(ann)
     play_eight_years(ann, game)
     expect tallies(ann, game, 1) == [
-      Tally { name: "Upton", lowered_by: by_upton(217, 217), helped_by: help_from("Ferry", 5) },
-      Tally { name: "Ferry", raised_by: by_upton(89, 89) },
-      Tally { name: "Lowfield", raised_by: by_upton(29, 29) },
-      Tally { name: "Millbrook", raised_by: by_upton(29, 29) },
+      Tally {
+        ..losing("Upton", 30, without: 247),
+        lowered_by: by_upton(217, 217),
+        helped_by: help_from("Ferry", 5),
+      },
+      Tally { ..losing("Ferry", 336, without: 247), raised_by: by_upton(89, 89) },
+      Tally { ..losing("Lowfield", 365, without: 336), raised_by: by_upton(29, 29) },
+      Tally { ..losing("Millbrook", 365, without: 336), raised_by: by_upton(29, 29) },
     ]
 
     expect tallies(ann, game, 8) == [
-      Tally { name: "Upton", lowered_by: by_upton(1_403, 263), helped_by: help_from("Ferry", 18) },
-      Tally { name: "Ferry", raised_by: by_upton(1_132, 143) },
-      Tally { name: "Lowfield", raised_by: by_upton(333, 32) },
-      Tally { name: "Millbrook", raised_by: by_upton(333, 32) },
+      Tally {
+        ..losing("Upton", 30, without: 1_433),
+        lowered_by: by_upton(1_403, 263),
+        helped_by: help_from("Ferry", 18),
+      },
+      Tally { ..losing("Ferry", 2_565, without: 1_433), raised_by: by_upton(1_132, 143) },
+      Tally { ..losing("Lowfield", 2_883, without: 2_550), raised_by: by_upton(333, 32) },
+      Tally { ..losing("Millbrook", 2_883, without: 2_550), raised_by: by_upton(333, 32) },
     ]
-
-    expect totals(ann, game, 8) == [(30, 1_433), (2_565, 1_433), (2_883, 2_550), (2_883, 2_550)]
 
     reckoning = ann.get("{game}/years/8/reckoning")
     expect reckoning.int_at("who_paid.size") == 1
@@ -95,8 +100,12 @@ test "a break that a neighbor's work caused goes on counting" with scenarios {
     ])
 
     expect tallies(ann, game, 2) == [
-      Tally { name: "Upton", lowered_by: by_upton(38, 18) },
-      Tally { name: "Ferry", raised_by: by_upton(212, 120), helped_by: help_from("Upton", 7) },
+      Tally { ..losing("Upton", 0, without: 38), lowered_by: by_upton(38, 18) },
+      Tally {
+        ..losing("Ferry", 212, without: 0),
+        raised_by: by_upton(212, 120),
+        helped_by: help_from("Upton", 7),
+      },
     ]
   })
 }
@@ -107,23 +116,22 @@ test "a granary that came back down counts only for its years on the hill" with 
     river =
       one_reach(1_500, Village { ..upton, bank_height: 0 }, Village { ..ferry, bank_height: 0 })
     game = start_game(ann, river)
-    play_years(ann, game, 4, [1, 3].map(year => Scheduled {
-      year,
-      village: "Upton",
-      work: :move_granary,
-    }))
-
-    for (year, this_year) in [(2, 5), (3, 0), (4, 0)] {
+    moves = [1, 3].map(year => Scheduled { year, village: "Upton", work: :move_granary })
+    play_years(ann, game, 4, moves)
+    for (year, this_year, lost) in [(2, 5, 240), (3, 0, 503), (4, 0, 763)] {
       expect tallies(ann, game, year) == [
-        Tally { name: "Upton", lowered_by: by_upton(10, this_year), harvest_given_up: 20 },
-        Tally { name: "Ferry" },
+        Tally {
+          ..losing("Upton", lost - 10, without: lost),
+          lowered_by: by_upton(10, this_year),
+          harvest_given_up: 20,
+        },
+        losing("Ferry", lost, without: lost),
       ]
 
       expect ann.get("{game}/years/{year}/reckoning").text_at("villages.1.story")
         == "There's nothing to tell about Ferry so far."
     }
 
-    expect totals(ann, game, 4) == [(753, 763), (763, 763)]
     expect ann.get("{game}/years/3/report").int_at("villages.0.raised_by.0.sacks") == 126
   })
 }
@@ -141,8 +149,16 @@ test "a wetland is thanked every year, and a project that lapsed counts for noth
     ])
 
     expect tallies(ann, game, 2) == [
-      Tally { name: "Upton", lowered_by: by_upton(191, 34), harvest_given_up: 60 },
-      Tally { name: "Ferry", lowered_by: by_upton(163, 20), helped_by: help_from("Upton", 3) },
+      Tally {
+        ..losing("Upton", 180, without: 371),
+        lowered_by: by_upton(191, 34),
+        harvest_given_up: 60,
+      },
+      Tally {
+        ..losing("Ferry", 208, without: 371),
+        lowered_by: by_upton(163, 20),
+        helped_by: help_from("Upton", 3),
+      },
     ]
 
     expect ann.get("{game}/years/2/reckoning").int_at("who_paid.size") == 1
@@ -160,8 +176,16 @@ test "good years never cancel bad ones" with scenarios {
     ])
 
     expect tallies(ann, game, 3) == [
-      Tally { name: "Upton", lowered_by: by_upton(77, 40), harvest_given_up: 90 },
-      Tally { name: "Ferry", raised_by: by_upton(10, 8), lowered_by: by_upton(8, 0) },
+      Tally {
+        ..losing("Upton", 17, without: 94),
+        lowered_by: by_upton(77, 40),
+        harvest_given_up: 90,
+      },
+      Tally {
+        ..losing("Ferry", 96, without: 94),
+        raised_by: by_upton(10, 8),
+        lowered_by: by_upton(8, 0),
+      },
     ]
   })
 }
@@ -172,12 +196,8 @@ fn play_two_raises(ann: TestClient) -> Text {
   var river = one_reach(4_000)
   river.reaches.push(Reach { villages: [lowfield] })
   game = start_game(ann, river)
-  play_years(ann, game, 2, ["Upton", "Ferry"].map(village => Scheduled {
-    year: 1,
-    village,
-    work: :raise_bank,
-  }))
-
+  raises = ["Upton", "Ferry"].map(village => Scheduled { year: 1, village, work: :raise_bank })
+  play_years(ann, game, 2, raises)
   game
 }
 
@@ -186,10 +206,16 @@ test "a village that two neighbors harmed together hears of it, though neither i
   with_server(() => {
     ann = sign_up("ann")
     game = play_two_raises(ann)
-    expect totals(ann, game, 1) == [(50, 247), (50, 247), (200, 172)]
-    expect totals(ann, game, 2) == [(98, 371), (98, 371), (400, 372)]
-    for (year, lost, without) in [(1, 200, 172), (2, 400, 372)] {
-      expect tallies(ann, game, year)[2] == Tally { name: "Lowfield" }
+    for (year, builders_losses, lost, without) in [
+      (1, (50, 247), 200, 172),
+      (2, (98, 371), 400, 372),
+    ] {
+      villages = tallies(ann, game, year)
+      for builder in villages[..2] {
+        expect (builder.lost, builder.lost_with_no_lasting_works) == builders_losses
+      }
+
+      expect villages[2..] == [losing("Lowfield", lost, without)]
       expect ann.get("{game}/years/{year}/reckoning").text_at("villages.2.story")
         == "Lowfield has lost {lost} sacks in all, and would have lost {without} sacks with no "
           + "lasting works in the valley."
