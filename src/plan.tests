@@ -1,13 +1,11 @@
-import ./samples { four_villages }
+import ./samples { four_villages, upton }
 
 // Each village has 30 days. Upton's bank, which is project 1, needs 25.
 fn with_uptons_bank() -> Plan {
   var plan = Plan(four_villages())
-  expect plan.propose(upton(), :raise_bank) == 1
+  expect plan.propose(upton, :raise_bank) == 1
   plan
 }
-
-fn upton() -> Village { four_villages().villages()[0] }
 
 test "a project is built only once all its days are given" {
   var plan = with_uptons_bank()
@@ -23,7 +21,7 @@ test "a project is built only once all its days are given" {
 test "a village can give its last day, and no more" {
   var plan = with_uptons_bank()
   plan.offer(1, "Ferry", 25)
-  granary = plan.propose(upton(), :move_granary)
+  granary = plan.propose(upton, :move_granary)
   expect plan.offer(granary, "Ferry", 6) fails :too_few_days(5)
   plan.offer(granary, "Ferry", 5)
   expect plan.free_days("Ferry") == 0
@@ -40,13 +38,13 @@ test "canceling a project frees its helpers, and its number isn't used again" {
   var plan = with_uptons_bank()
   plan.offer(1, "Ferry", 25)
   plan.cancel(1)
-  expect plan.free_days("Ferry") == 30 and plan.propose(upton(), :raise_bank) == 2
+  expect plan.free_days("Ferry") == 30 and plan.propose(upton, :raise_bank) == 2
   expect plan.offer(1, "Ferry", 1) fails :no_such_project
 }
 
 test "a village plans each work once a year, and only if it can be done" {
   var plan = with_uptons_bank()
-  expect plan.propose(upton(), :raise_bank) fails :already_planned
-  sound = Village { ..upton(), bank_wear: 0 }
+  expect plan.propose(upton, :raise_bank) fails :already_planned
+  sound = Village { ..upton, bank_wear: 0 }
   expect plan.propose(sound, :repair_bank) fails :impossible(:bank_is_sound)
 }

@@ -1,10 +1,10 @@
 // Plays drawn games in the program and in the model, and compares every number in each reckoning.
 import random { Rng }
-import ./drawn { draw_move, draw_river }
+import ./drawn { Both, play_both, start_both }
 import ./game { Game }
 import ./model { Model, Tallies, Tally }
 import ./reckoning_view
-import ./river { Village }
+import ./river { River, Village }
 import ./samples { ferry, four_villages, one_reach, upton }
 import ./weather { Seed }
 import ./works
@@ -24,54 +24,53 @@ fn expect_told(story: Str, tally: Tally) {
   )
 }
 
+// `reckon_year` finds its river from the first report, as the server does.
+fn no_history() -> History { History { river: River { reaches: [] }, years: [] } }
+
 // Ends a year in both, and returns its reckoning, on which they have to agree.
-fn reckon_year(edit game: Game, edit plain: Model, edit past: History) -> List<Tally> {
-  report = game.end_year().report
-  _ = plain.end_year(report.flood.strength_by_day.map(strength => Int(strength)))
-  if past.years.is_empty() { past.river = history.first_river(game.river, report) }
+fn reckon_year(edit both: Both, edit past: History) -> List<Tally> {
+  report = both.game.end_year().report
+  _ = both.plain.end_year(report.flood.strength_by_day.map(strength => Int(strength)))
+  if past.years.is_empty() { past.river = history.first_river(both.game.river, report) }
   past.years.push(history.year_of(report))
 
   view = reckoning_view.of(past)
   tallies = json.decode<Tallies>(json.encode(view))
-  expect tallies == plain.reckon(past.years.size)
+  expect tallies == both.plain.reckon(past.years.size)
   for at, tally in tallies.villages { expect_told(view.villages[at].story, tally) }
   tallies.villages
 }
 
 // Drawn moves alone seldom finish a project with help from more than one neighbor.
-fn pitch_in(edit rng: Rng, edit game: Game, edit plain: Model) {
-  for job in copy plain.jobs {
-    for place in plain.valley.places() {
-      days = min(rng.below(12), game.plan.project(job.number).days_short())
-      expect (game.offer(job.number, place.name, days) succeeds)
-        == plain.offer(job.number, place.name, days)
+fn pitch_in(edit rng: Rng, edit both: Both) {
+  for job in copy both.plain.jobs {
+    for place in both.plain.valley.places() {
+      days = min(rng.below(12), both.game.plan.project(job.number).days_short())
+      expect (both.game.offer(job.number, place.name, days) succeeds)
+        == both.plain.offer(job.number, place.name, days)
     }
   }
 }
 
-fn play_both(seed: Seed) -> List<Tally> {
-  var rng = random.new(seed), tallies = List<Tally>()
-  river = draw_river(edit rng)
-  var game = Game("Drawn", seed, river), plain = Model { valley: model.valley_of(river) }
-  var past = History { river, years: [] }
-  for _ in 1..=6 {
-    for _ in 0..rng.below(24) { draw_move(edit rng, edit game, edit plain) }
-    if rng.below(2) == 0 { pitch_in(edit rng, edit game, edit plain) }
-    tallies.append(reckon_year(edit game, edit plain, edit past))
-  }
+fn drawn_tallies(seed: Seed) -> List<Tally> {
+  var past = no_history()
+  years = play_both(seed, (both, rng) => {
+    if rng.below(2) == 0 { pitch_in(edit rng, edit both) }
+    reckon_year(edit both, edit past)
+  })
 
-  tallies
+  years.flat_map(tallies => tallies)
 }
 
 test "six years' reckonings on a drawn river agree with the plain model" (seed: Seed) {
   set_time_limit(120s)
-  _ = play_both(seed)
+  _ = drawn_tallies(seed)
 }
 
 test "the drawn games have every kind of reckoning that the model is there to check" {
   set_time_limit(120s)
   var tallies = List<Tally>()
-  for seed in 0..20 { tallies.append(play_both(seed)) }
+  for seed in 0..20 { tallies.append(drawn_tallies(seed)) }
   expect tallies.any(tally => tally.raised_by.any(each => each.village == tally.name))
   expect tallies.any(tally => tally.raised_by.any(each => each.this_year == 0))
   expect tallies.any(tally => {
@@ -92,17 +91,19 @@ test "a game can be reckoned when only the real bank had room for a raise" {
     Village { ..ferry, workdays: 1_000, bank_height: 1_990, bank_wear: 3 },
   )
 
-  var game = Game("Tall", 7, river), plain = Model { valley: model.valley_of(river) }
-  var past = History { river, years: [] }
-  _ = (game.propose("Upton", :raise_bank, none), plain.propose("Upton", :raise_bank, none))
-  expect reckon_year(edit game, edit plain, edit past)[1].raised_by.size == 1
-  expect game.river.villages()[1].bank_height == 995
+  var both = start_both(7, river), past = no_history()
+  _ = (
+    both.game.propose("Upton", :raise_bank, none),
+    both.plain.propose("Upton", :raise_bank, none),
+  )
+  expect reckon_year(edit both, edit past)[1].raised_by.size == 1
+  expect both.game.river.villages()[1].bank_height == 995
 
   for work in [works.Work.raise_bank, works.Work.repair_bank] {
-    _ = (game.propose("Ferry", work, none), plain.propose("Ferry", work, none))
+    _ = (both.game.propose("Ferry", work, none), both.plain.propose("Ferry", work, none))
   }
 
-  expect reckon_year(edit game, edit plain, edit past)[1].raised_by[0].this_year > 0
+  expect reckon_year(edit both, edit past)[1].raised_by[0].this_year > 0
 }
 
 // Drawn games hardly ever have ties. Here Ferry goes first, and does just what Upton does.

@@ -1,9 +1,7 @@
 // Plays drawn games in the program and in the model, and compares every number in each report and
 // preview.
-import random
-import ./drawn { draw_move, draw_river }
-import ./game { Game }
-import ./model { Model, Year }
+import ./drawn { Both, play_both }
+import ./model { Year }
 import ./weather { Seed }
 
 // A project's text has to tell all that it changed, whether for better or worse.
@@ -29,35 +27,33 @@ fn numbers_in(reply: Str) -> Year {
   numbers
 }
 
-// Returns the reports, on which the two agreed.
-fn play_both(seed: Seed) -> List<Year> {
-  var rng = random.new(seed), reports = List<Year>()
-  river = draw_river(edit rng)
-  var game = Game("Drawn", seed, river), plain = Model { valley: model.valley_of(river) }
-  for year in 1..=6 {
-    for _ in 0..rng.below(24) { draw_move(edit rng, edit game, edit plain) }
-    tried = weather.flood_of(seed, year + 1)
-    previewed = numbers_in(json.encode(of_preview(year, game.preview(tried))))
-    expect previewed == plain.preview(tried.strength_by_day.map(strength => Int(strength)))
+// Previews and ends a year in both, and returns its report, on which they have to agree.
+fn report_year(edit both: Both, seed: Seed) -> Year {
+  year = both.plain.year
+  tried = weather.flood_of(seed, year + 1)
+  previewed = numbers_in(json.encode(of_preview(year, both.game.preview(tried))))
+  expect previewed == both.plain.preview(tried.strength_by_day.map(strength => Int(strength)))
 
-    flood = weather.flood_of(seed, year).strength_by_day.map(strength => Int(strength))
-    reported = numbers_in(json.encode(of(year, game.end_year())))
-    expect reported == plain.end_year(flood)
-    expect model.valley_of(game.river) == plain.valley and game.sacks == plain.sacks
-    reports.push(reported)
-  }
+  flood = weather.flood_of(seed, year).strength_by_day.map(strength => Int(strength))
+  reported = numbers_in(json.encode(of(year, both.game.end_year())))
+  expect reported == both.plain.end_year(flood)
+  expect model.valley_of(both.game.river) == both.plain.valley
+  expect both.game.sacks == both.plain.sacks
+  reported
+}
 
-  reports
+fn drawn_reports(seed: Seed) -> List<Year> {
+  play_both(seed, (both, _) => report_year(edit both, seed))
 }
 
 test "six years on a drawn river agree with the plain model" (seed: Seed) {
   set_time_limit(120s)
-  _ = play_both(seed)
+  _ = drawn_reports(seed)
 }
 
 test "the drawn games have every kind of year that the model is there to check" {
   var years = List<Year>()
-  for seed in 0..20 { years.append(play_both(seed)) }
+  for seed in 0..20 { years.append(drawn_reports(seed)) }
   (villages, built) = (years.flat_map(year => year.villages), years.flat_map(year => year.built))
   expect villages.any(village => village.deepest == 0)
   expect villages.any(village => 30 < village.deepest <= 50)
