@@ -1,14 +1,12 @@
 // Plays the largest game on the built server, with real sockets and files, and then fills an
-// account. It gets the program's path in PROGRAM, a free port in PORT, and its address in URL.
+// account.
 import exec
 import json { Json }
-import settings
 import tasks
 import unix
 import web
+import ./built_server { password, sign_up }
 
-data Login is Json { name: Text, password: Text }
-data Joined is Json { token: Text }
 data Started is Json { id: Text }
 data Listed is Json { games: List<Started> }
 data Code is Json { code: Text }
@@ -17,7 +15,6 @@ data Water is Json { entered: Int, stored: Int, soaked_up: Int, passed_downstrea
 data Report is Json { who_paid: List<Text>, water: Water }
 data Reckoning is Json { year: Int, who_paid: List<Text> }
 
-const password = "a long password"
 const works = ["raise_bank", "repair_bank", "move_granary", "set_aside_wetland"]
 
 fn village_name(number: Int) -> Text { number.zero_pad(2) + "🌊".repeat(38) }
@@ -116,29 +113,9 @@ fn fill_account(api: web.Client, player: web.Client) {
   }
 }
 
-fn sign_up(name: Str) -> web.Client {
-  url = settings.url("URL") else panic("URL isn't set")
-  var api = web.Client { site: web.site(url) }
-  login = Login { name, password }
-  token = api.post_json<Joined>("/join", json.encode(login)).token
-  api.auth = web.bearer_from_secret(copy token, url)
-  api
-}
-
-// Starts the server, with less memory than one account's reports take, and waits until it says that
-// it's ready.
+// Starts the server with less memory than one account's reports take.
 fn start() -> exec.Child {
-  program = settings.program("PROGRAM") else panic("PROGRAM isn't set")
-  options = exec.Start {
-    output: :pipe,
-    error: :inherit,
-    settings: [exec.EnvVar { name: "STET_MEMORY", value: "96M" }],
-    overrides: exec.any_environment(),
-  }
-
-  :started(server) = exec.start(program, options) else panic("the server didn't start")
-  if Exec.stream(server, :output)?.next() is none { panic("the server didn't start") }
-  server
+  built_server.start(exec.EnvVar { name: "STET_MEMORY", value: "96M" })
 }
 
 fn main() {

@@ -7,16 +7,14 @@
 import exec
 import io
 import json { Json }
-import settings
 import web
+import ./built_server { log_in }
 
 const saved = embed "upgrade/data/"
 const saved_before_reckonings = embed "upgrade/before_reckonings/"
 const saved_before_gains = embed "upgrade/before_gains/"
 const replies = embed "upgrade/replies/"
 
-data Login is Json { name: Text, password: Text }
-data Joined is Json { token: Text }
 data Standing { sacks: Int }
 data Game is Json { id: Text, title: Text, villages: List<Standing> }
 data Project is Json { village: Text }
@@ -46,33 +44,14 @@ data Balance {
 
 data Reckoning is Json { who_paid: List<Text>, villages: List<Balance> }
 
-fn start(data_folder: Literal, files: [(Str, [u8])]) -> exec.Child {
+fn start_on(data_folder: Literal, files: [(Str, [u8])]) -> exec.Child {
   folder: Path = "{data_folder}"
   io.make_folders("{folder}/store")
   for (name, bytes) in files {
     io.save(folder.inside(name) else panic("a name is relative"), bytes)
   }
 
-  program = settings.program("PROGRAM") else panic("PROGRAM isn't set")
-  options = exec.Start {
-    output: :pipe,
-    error: :inherit,
-    settings: [exec.EnvVar { name: "DATA", value: "{data_folder}" }],
-    overrides: exec.any_environment(),
-  }
-
-  :started(server) = exec.start(program, options) else panic("the server didn't start")
-  if Exec.stream(server, :output)?.next() is none { panic("the server didn't start") }
-  server
-}
-
-fn log_in(name: Str = "ann") -> web.Client {
-  url = settings.url("URL") else panic("URL isn't set")
-  var api = web.Client { site: web.site(url) }
-  login = Login { name, password: "a long password" }
-  token = api.post_json<Joined>("/login", json.encode(login)).token
-  api.auth = web.bearer_from_secret(copy token, url)
-  api
+  built_server.start(exec.EnvVar { name: "DATA", value: "{data_folder}" })
 }
 
 fn old_reply(name: Str) -> [u8] {
@@ -91,8 +70,8 @@ fn check_unchanged(api: web.Client, name: Str) -> Text {
 }
 
 fn check_old_reports() {
-  server = start("data", saved)
-  api = log_in()
+  server = start_on("data", saved)
+  api = log_in("ann")
   _ = check_unchanged(api, "blamed")
   id = check_unchanged(api, "drowned")
 
@@ -128,8 +107,8 @@ fn id_of(api: web.Client, title: Str) -> Text {
 }
 
 fn check_reckonings() {
-  server = start("before_reckonings", saved_before_reckonings)
-  api = log_in()
+  server = start_on("before_reckonings", saved_before_reckonings)
+  api = log_in("ann")
 
   // Upton's raise broke Ferry's bank in year 1, and Upton repaired what was left in year 2.
   broken = api.get_json<Reckoning>("/games/{id_of(api, "Broken bank")}/years/2/reckoning")
@@ -220,8 +199,8 @@ fn check_turkish_names(ann: web.Client, bo: web.Client) {
 }
 
 fn check_games_before_gains() {
-  server = start("before_gains", saved_before_gains)
-  api = log_in()
+  server = start_on("before_gains", saved_before_gains)
+  api = log_in("ann")
   check_granary(api)
   check_two_raises(api)
   check_turkish_names(api, log_in("bo"))
