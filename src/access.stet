@@ -94,10 +94,11 @@ pub fn Viewer.permit_facilitating(self) {
   }
 }
 
-pub fn Viewer.permit_deciding_for(self, village: Str) {
-  claim succeeds == (@role is :facilitator or @role == :player(village))
+// `village` is none for a name that's no village's, and so isn't a player's own.
+pub fn Viewer.permit_deciding_for(self, village: Str?) {
+  claim succeeds == (@role is :facilitator or village is some(name) and @role == :player(name))
 
-  if @role is :player(own) and own != village {
+  if @role is :player(own) and village != own {
     fail error.forbidden("You don't play for that village.", code: "not_your_village")
   }
 }

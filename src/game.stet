@@ -4,7 +4,7 @@ part changes
 import error
 import server/store
 import ./flow { Run }
-import ./plan { Plan, Project, Refusal }
+import ./plan { Plan, Project }
 import ./rebuild
 import ./report { Account, Report }
 import ./river { Count, Reach, River, Village }
@@ -46,12 +46,13 @@ pub fn Game.new(title: Title, seed: Seed, river: River) -> Game {
 pub fn Game.is_over(self) -> Bool { @year > last_year }
 
 // Adds a project, and returns its number. If `days` is none, its village gives all that it can.
+// Here and in `offer`, `name` has to be a village's, as `names.known` returns it.
 pub fn Game.propose(edit self, name: Str, work: Work, days: Count?) -> Int {
   claim if succeeds { is_move_by(name, old @plan, @plan) }
   claim if succeeds { @stands_as(old self) and @has_fair_projects(old @plan) }
 
   villages = @river.villages()
-  village = villages.first_where(each => each.name == name) else fail Refusal.no_such_village
+  village = villages.first_where(each => each.name == name) else panic("the name is known")
   own_days = days else min(@plan.free_days(name), work.days_needed(village))
   var plan = copy @plan
   number = plan.propose(village, work)

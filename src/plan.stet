@@ -62,7 +62,6 @@ pub type Plan {
 pub Plan is store.Row
 
 pub type Refusal =
-  | no_such_village
   | no_such_project
   | already_planned
   | impossible(Obstacle)
@@ -78,13 +77,15 @@ pub fn Plan.new(river: River) -> Plan {
 }
 
 pub fn Plan.free_days(self, village: Str) -> Int {
-  workdays = @workdays.get(village) else fail Refusal.no_such_village
+  workdays = @workdays.get(village) else panic("a plan has every village")
   workdays - @projects.sum(project => project.days_from(village))
 }
 
 fn Plan.position(self, number: Int) -> Size {
   @projects.find_where(project => project.number == number) else fail Refusal.no_such_project
 }
+
+pub fn Plan.check_has_project(self, number: Int) { _ = @position(number) }
 
 pub fn Plan.project(self, number: Int) -> Project { @projects[@position(number)] }
 

@@ -1,3 +1,5 @@
+import sim
+import tasks
 import ./samples { four_villages, upton }
 
 // Each village has 30 days. Upton's bank, which is project 1, needs 25.
@@ -31,7 +33,15 @@ test "a project takes no more days than it needs" {
   var plan = with_uptons_bank()
   plan.offer(1, "Upton", 20)
   expect plan.offer(1, "Ferry", 6) fails :too_many_days(5)
-  expect plan.offer(1, "Nowhere", 1) fails :no_such_village
+}
+
+// The routes refuse such a name first, so only a bug could get this far.
+test "a plan takes no days from outside the valley" {
+  sim.allow_panics(1)
+  expect tasks.isolated(() => {
+    var plan = with_uptons_bank()
+    plan.offer(1, "Nowhere", 1)
+  }) fails tasks.StopReport { .. }
 }
 
 test "canceling a project frees its helpers, and its number isn't used again" {

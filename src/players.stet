@@ -1,10 +1,10 @@
 // The routes for inviting players to a game's villages.
 import codec
-import error
 import json { Json }
 import server/http { Created, Reply, Request, Response, SignedIn }
 import server/verbs { Verbs }
 import ./access
+import ./names
 import ./river { Name }
 import ./state { database }
 
@@ -36,13 +36,9 @@ fn invite(caller: SignedIn<Text>, request: Request, id: Str, new: NewInvitation)
   code = codec.hex(Random.bytes(16))
   database.write(request, caller, (state, tx) => {
     viewer = access.writer_for(state, tx, id)
-    river = viewer.game(state).river
-    name = river.spelling_of(new.village)
-    viewer.invite(edit state, code, name)
-    if not river.villages().any(village => village.name == name) {
-      fail error.bad_request("No village has that name.", code: "no_such_village")
-    }
-
+    viewer.permit_facilitating()  // A player gets 403, whatever they name.
+    village = names.known(names.find(viewer.game(state).river, new.village))
+    viewer.invite(edit state, code, village)
     tx.mark_response_secret()
     Created(Code { code }).respond()
   })

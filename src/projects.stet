@@ -7,6 +7,7 @@ import server/saved_state { Tx }
 import server/verbs { Verbs }
 import ./access { Viewer }
 import ./game { Game }
+import ./names
 import ./plan { Refusal }
 import ./river { Count, Name }
 import ./state { State, database }
@@ -77,15 +78,16 @@ pub fn play(edit game: Game, viewer: Viewer, year: Int, move: Move) -> Response 
 fn make_move(edit game: Game, viewer: Viewer, move: Move) -> Response {
   match move {
     :propose(new) => {
-      village = game.river.spelling_of(new.village)
-      viewer.permit_deciding_for(village)
-      number = game.propose(village, new.work, new.days)
+      found = names.find(game.river, new.village)
+      viewer.permit_deciding_for(found)
+      number = game.propose(names.known(found), new.work, new.days)
       Created(views.of_project(game.plan.project(number))).respond()
     }
     :offer(number, new) => {
-      village = game.river.spelling_of(new.village)
-      viewer.permit_deciding_for(village)
-      game.offer(number, village, new.days)
+      found = names.find(game.river, new.village)
+      viewer.permit_deciding_for(found)
+      game.plan.check_has_project(number)  // Its 404 comes before an unknown name's 400.
+      game.offer(number, names.known(found), new.days)
       http.json_of(200, views.of_project(game.plan.project(number)))
     }
     :cancel(number) => {
@@ -98,7 +100,6 @@ fn make_move(edit game: Game, viewer: Viewer, move: Move) -> Response {
 
 fn explain(refusal: Refusal) -> error.Error {
   match refusal {
-    :no_such_village => error.bad_request("No village has that name.", code: "no_such_village")
     :no_such_project => error.not_found()
     :already_planned =>
       error.conflict("That village has planned that work already.", code: "already_planned")

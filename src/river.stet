@@ -4,6 +4,7 @@
 // deep. Harvests and losses are in sacks of grain.
 import json { Json }
 import unicode
+import ./names { name_key }
 
 pub const max_bank_height = 2_000
 pub const max_wear = 5
@@ -50,14 +51,6 @@ pub River is Json
 
 pub fn River.villages(self) -> List<Village> { @reaches.flat_map(reach => reach.villages) }
 
-// Returns a village's name as this river spells it, however its accents were typed. A name that's
-// no village's is returned as it is, for the caller to refuse.
-pub fn River.spelling_of(self, typed: Name) -> Name {
-  wanted = unicode.nfc(typed)
-  villages = @villages()
-  villages.first_where(village => unicode.nfc(village.name) == wanted)?.name else typed
-}
-
 // Returns this river with these villages in the places of its own, from upstream to downstream.
 pub fn River.with_villages(self, villages: [Village]) -> River {
   claim result.has_course_of(self)
@@ -90,28 +83,9 @@ pub type Flaw = too_long | too_few_villages | repeated_name | no_water
 // Returns why a game can't be played on this river, or none if it can.
 pub fn River.flaw(self) -> Flaw? {
   if @reaches.size > 12 { return :too_long }
-  names = @villages().map(village => name_key(village.name))
-  if names.size < 2 { return :too_few_villages }
-  if Set.of(names).size < names.size { return :repeated_name }
+  keys = @villages().map(village => name_key(village.name))
+  if keys.size < 2 { return :too_few_villages }
+  if Set.of(keys).size < keys.size { return :repeated_name }
   if @reaches.all(reach => reach.inflow == 0) { return :no_water }
   none
-}
-
-const dot_above = '\u{307}'
-
-// Like `unicode.name_key`, but I, ı, İ and i are one letter. That turns İ into i and a dot above.
-fn name_key(name: Str) -> Text {
-  var key = ""
-  for c in unicode.nfd(unicode.name_key(name)).replace("ı", "i").chars {
-    if not (c == dot_above and would_dot_an_i(key)) { key.push_char(c) }
-  }
-
-  key
-}
-
-// Whether a dot after this text is the same as one straight after its last i. An accent below the
-// letter can come between them.
-fn would_dot_an_i(text: Str) -> Bool {
-  between = text.cut_last('i').1 else return false
-  unicode.nfd("{between}{dot_above}") == unicode.nfd("{dot_above}{between}")
 }

@@ -42,7 +42,7 @@ fn standings(river: River, plan: Plan, sacks: Map<Text, Int>) -> List<Standing> 
     Standing {
       name: village.name,
       sacks: sacks.get(village.name) else 0,
-      free_days: plan.free_days(village.name) catch _ { panic("a plan has every village") },
+      free_days: plan.free_days(village.name),
       possible_works: Map.of(possible, work => (work.name, work.days_needed(village))),
     }
   })
