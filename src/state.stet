@@ -1,4 +1,6 @@
 // The stored data, and the rules that every change to it has to pass.
+part rules
+
 import server/private_rows { Private }
 import server/saved_state { Tx }
 import server/store
@@ -74,25 +76,6 @@ pub fn State.clean_up_member(edit self, edit tx: Tx, _member_id: Str) -> Bool {
   false
 }
 
-// Only the rules may call these, which a claim in main.stet sees to.
-fn opened<T>(stored: Private<T>) -> read T {
-  stored.read(private_rows.read_as(stored.owner)) else panic("an owner can read their own row")
-}
-
-fn State.year_of(self, game_id: Str) -> Int? { opened(try @games.get(game_id)).year }
-
-fn State.village_of(self, member: Str, game_id: Str) -> Text? {
-  opened(try @seats.get((game_id, member))).village
-}
-
-fn State.row_count(self) -> Int {
-  State { games, seats, invitations, past_years } = self
-  games.size() + seats.size() + invitations.size() + past_years.size()
-}
-
-const max_places = 200  // a game's players and unused invitations
-const max_rows_per_game = 1 + max_places + game.last_year
-
 pub State is saved_state.Stored {
   keeps_members = true
 
@@ -104,176 +87,105 @@ pub State is saved_state.Stored {
     })
   }
 
+  // The rules, by subject. To add one, list it under its subject, write the function that judges it
+  // in rules.stet, and break it on purpose in state.tests. Its `proved require` has to be here too,
+  // since only this function's are proved of the routes.
   fn rules(before: State, after: State, edit tx: Tx) {
     // A new table won't compile until it's listed here.
-    State { games, seats, invitations, past_years } = after
+    State { games: _, seats: _, invitations: _, past_years: _ } = after
 
-    only_insiders = games.all_changes(before.games, (id, _, _) => {
-      before.is_in_game(tx.user_id, id) or not before.games.has(id)
-    })
-
-    kept_only_insiders = tx.keeps_rule("only those in a game can change it", only_insiders)
+    // Access
+    kept_only_insiders =
+      tx.keeps_rule("only those in a game can change it", only_insiders(before, after, tx.user_id))
     proved require kept_only_insiders
-
-    true_owner = games.all_changes(before.games, (_, old_row, new_row) => {
-      match (old_row?.owner, new_row?.owner) {
-        (none, some(owner)) | (some(owner), none) => owner == tx.user_id
-        (old_owner, new_owner) => old_owner == new_owner
-      }
-    })
 
     kept_true_owner = tx.keeps_rule(
       "only its facilitator starts or deletes a game, and it stays theirs",
-      true_owner,
+      keeps_its_owner(before, after, tx.user_id),
     )
     proved require kept_true_owner
 
-    starts_fresh = games.all_changes(before.games, (_, old_row, new_row) => {
-      old_row is not none or opened(new_row else return true).is_new()
-    })
-
-    kept_starts_fresh =
-      tx.keeps_rule("a game starts in its first year, on a river that can be played", starts_fresh)
-    proved require kept_starts_fresh
-
-    // Some saved games have such a title already, and they play on with it.
-    titles_print = games.all_new_values(
-      before.games,
-      row => opened(row).title,
-      title => game.is_printable(title),
+    kept_own_village = tx.keeps_rule(
+      "a player changes only their own village's projects and days",
+      only_own_village(before, after, tx.user_id),
     )
-
-    kept_titles_print =
-      tx.keeps_rule("no game is given a title with control characters", titles_print)
-    proved require kept_titles_print
-
-    stands_still = games.all_changes(before.games, (_, old_row, new_row) => {
-      was = opened(old_row else return true)
-      now = opened(new_row else return true)
-      now.year != was.year or (now.stands_as(was) and now.has_fair_projects(was.plan))
-    })
-
-    kept_stands_still = tx.keeps_rule(
-      "within a year, the valley and the cost of its works stay as they are",
-      stands_still,
-    )
-    proved require kept_stands_still
-
-    own_village = games.all_changes(before.games, (id, old_row, new_row) => {
-      was = opened(old_row else return true)
-      now = opened(new_row else return true)
-      if before.is_facilitator(tx.user_id, id) { return true }
-      village = before.village_of(tx.user_id, id) else return false
-      now.year == was.year
-        and now.title == was.title
-        and game.is_move_by(village, was.plan, now.plan)
-    })
-
-    kept_own_village =
-      tx.keeps_rule("a player changes only their own village's projects and days", own_village)
     proved require kept_own_village
 
-    facilitator_invites = invitations.all_changes(before.invitations, ((id, _), _, new_row) => {
-      new_row is none or before.is_facilitator(tx.user_id, id)
-    })
+    // Setting a game up
+    kept_starts_fresh = tx.keeps_rule(
+      "a game starts in its first year, on a river that can be played",
+      starts_fresh(before, after),
+    )
+    proved require kept_starts_fresh
 
-    kept_facilitator_invites =
-      tx.keeps_rule("only the facilitator invites players", facilitator_invites)
+    kept_titles_print =
+      tx.keeps_rule("no game is given a title with control characters", titles_print(before, after))
+    proved require kept_titles_print
+
+    // Seats
+    kept_facilitator_invites = tx.keeps_rule(
+      "only the facilitator invites players",
+      facilitator_invites(before, after, tx.user_id),
+    )
     proved require kept_facilitator_invites
-
-    fairly_seated = seats.all_changes(before.seats, ((id, member), _, new_row) => {
-      if new_row is none {
-        member == tx.user_id or before.is_facilitator(tx.user_id, id)
-      } else {
-        member == tx.user_id and invitations.count_under(id) < before.invitations.count_under(id)
-      }
-    })
 
     kept_fairly_seated = tx.keeps_rule(
       "a seat takes an invitation, and only its player or facilitator ends it",
-      fairly_seated,
+      is_fairly_seated(before, after, tx.user_id),
     )
     proved require kept_fairly_seated
 
-    used_as_meant = invitations.all_changes(before.invitations, ((id, _), old_row, _) => {
-      invitation = opened(old_row else return true)
-      before.is_facilitator(tx.user_id, id)
-        or after.village_of(tx.user_id, id) == invitation.village
-    })
-
     kept_used_as_meant = tx.keeps_rule(
       "an invitation is withdrawn by the facilitator, or used for its own village",
-      used_as_meant,
+      is_used_as_meant(before, after, tx.user_id),
     )
     proved require kept_used_as_meant
 
-    history_is_fixed = past_years.all_changes(before.past_years, ((id, _), old_row, new_row) => {
-      if old_row is none {
-        before.is_facilitator(tx.user_id, id)
-      } else {
-        new_row is none and not games.has(id)
-      }
-    })
+    // Years
+    kept_stands_still = tx.keeps_rule(
+      "within a year, the valley and the cost of its works stay as they are",
+      stands_still(before, after),
+    )
+    proved require kept_stands_still
 
     kept_history_is_fixed = tx.keeps_rule(
       "the facilitator ends a year, and its report lasts as long as the game",
-      history_is_fixed,
+      history_is_fixed(before, after, tx.user_id),
     )
     proved require kept_history_is_fixed
 
-    is_reported = games.all_changes(before.games, (id, old_row, new_row) => {
-      was = opened(old_row else return true)
-      now = opened(new_row else return true)
-      if now.year == was.year { return true }
-      past = opened(past_years.get((id, was.year)) else return false)
-      past.is_of(was) and now.follows(was, past.report)
-    })
-
-    kept_is_reported =
-      tx.keeps_rule("a year ends with its own report, and the next follows from that", is_reported)
+    kept_is_reported = tx.keeps_rule(
+      "a year ends with its own report, and the next follows from that",
+      is_reported(before, after),
+    )
     proved require kept_is_reported
 
-    ends_its_year = past_years.all_changes(before.past_years, ((id, year), old_row, _) => {
-      old_row is not none or (before.year_of(id) == year and after.year_of(id) == year + 1)
-    })
-
-    kept_ends_its_year = tx.keeps_rule("a report is saved only as its year ends", ends_its_year)
+    kept_ends_its_year =
+      tx.keeps_rule("a report is saved only as its year ends", ends_its_year(before, after))
     proved require kept_ends_its_year
 
-    has_room = invitations.all_changes(before.invitations, ((id, _), _, _) => {
-      seats.count_under(id) + invitations.count_under(id) <= max_places
-    })
-
+    // Limits, which are only guarded. Their names and messages repeat the constants in rules.stet.
     tx.guard_rule(
       "a game has at most 200 players and invitations",
-      has_room,
+      has_room(before, after),
       message: "That game is full.",
     )
 
-    few_seats = seats.all_changes(before.seats, ((_, member), _, _) => {
-      seats.count_by(it => it.member, member) <= 100
-    })
-
     tx.guard_rule(
       "a member plays in at most 100 games",
-      few_seats,
+      plays_few_games(before, after),
       message: "You play in 100 games already. Leave one first.",
-    )
-
-    within_limit = games.all_new_values(
-      before.games,
-      row => row.owner,
-      owner => { games.count_by(it => it.facilitator, owner) <= 100 },
     )
 
     tx.guard_rule(
       "a facilitator has at most 100 games",
-      within_limit,
+      facilitates_few_games(before, after),
       message: "You have 100 games already. Delete one first.",
     )
 
-    // Every other game's moves wait for a change.
-    is_small = (after.row_count() - before.row_count()).abs() <= max_rows_per_game
-    tx.guard_rule("a change adds or removes no more rows than one game can have", is_small)
+    tx.guard_rule(
+      "a change adds or removes no more rows than one game can have",
+      is_small(before, after),
+    )
   }
 }
