@@ -13,7 +13,7 @@ pub proof fn a_village_hears_only_the_truth(
 
   spec report = make(river, built, flood)
 
-  claim if report.blamed_by(name) returns causes {
+  claim if report.raised_by(name) returns causes {
     every cause in causes {
       built.has(cause.project)
         and cause.sacks > 0
@@ -22,7 +22,7 @@ pub proof fn a_village_hears_only_the_truth(
     }
   }
 
-  claim if report.thanked_by(name) returns causes {
+  claim if report.lowered_by(name) returns causes {
     every cause in causes {
       built.has(cause.project)
         and cause.sacks > 0
@@ -48,12 +48,12 @@ pub proof fn a_village_hears_the_whole_truth(
 
   spec without = losses_in(run_without(river, built, flood, built[at]), village.name)
   claim if without < losses_in(report.run, village.name)
-      and report.blamed_by(village.name) returns causes {
+      and report.raised_by(village.name) returns causes {
     any cause in causes { identical(cause.project, built[at]) }
   }
 
   claim if without > losses_in(report.run, village.name)
-      and report.thanked_by(village.name) returns causes {
+      and report.lowered_by(village.name) returns causes {
     any cause in causes { identical(cause.project, built[at]) }
   }
 
@@ -68,7 +68,7 @@ pub proof fn no_blame_without_a_loss(river: River, built: [Project], flood: Floo
 
   claim if report.run.shores.first_where(each => each.village.name == name) is some(shore)
       and shore.deepest == 0
-      and report.blamed_by(name) returns causes {
+      and report.raised_by(name) returns causes {
     causes.is_empty()
   }
 

@@ -31,10 +31,10 @@ pub fn of(past: History) -> ReckoningView {
   builders = balances.filter(balance => balance.has_lasting_works)
   ReckoningView {
     year: past.years.size,
-    who_paid: builders.map(builder => story.who_has_paid(balances, builder.name)),
+    who_paid: builders.map(builder => story.who_paid_in_reckoning(balances, builder.name)),
     villages: balances.map(balance => BalanceView {
       name: balance.name,
-      story: story.over_the_years(balances, balance),
+      story: story.village_in_reckoning(balances, balance),
       raised_by: balance.raised_by,
       lowered_by: balance.lowered_by,
       helped_by: balance.helped_by,

@@ -191,7 +191,7 @@ spec fn amounts_to(effects: [Effect], village: Str, sacks: Int) -> Bool {
 }
 
 // The projects that raised this village's losses, with the largest first.
-pub fn Report.blamed_by(self, village: Str) -> List<Cause> {
+pub fn Report.raised_by(self, village: Str) -> List<Cause> {
   claim every cause in result {
     any finding in @findings {
       identical(finding.project, cause.project) and amounts_to(finding.harmed, village, cause.sacks)
@@ -212,7 +212,7 @@ pub fn Report.blamed_by(self, village: Str) -> List<Cause> {
 }
 
 // The projects that lowered them.
-pub fn Report.thanked_by(self, village: Str) -> List<Cause> {
+pub fn Report.lowered_by(self, village: Str) -> List<Cause> {
   claim every cause in result {
     any finding in @findings {
       identical(finding.project, cause.project) and amounts_to(finding.spared, village, cause.sacks)

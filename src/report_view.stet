@@ -38,7 +38,7 @@ pub fn of(year: Int, past: PastYear) -> ReportView {
 
   ReportView {
     year,
-    who_paid: past.report.findings.map(finding => story.who_paid(finding)),
+    who_paid: past.report.findings.map(finding => story.who_paid_in_report(finding)),
     strength_by_day: past.report.flood.strength_by_day.map(strength => Int(strength)),
     water: water(past.report.run),
     villages: past.report.run.shores.map(shore => village_year(past.report, shore)),
@@ -108,8 +108,8 @@ pub data VillageYear {
 
 fn village_year(report: Report, shore: Shore) -> VillageYear {
   claim result.name == shore.village.name
-  claim shows(result.raised_by, report.blamed_by(result.name))
-  claim shows(result.lowered_by, report.thanked_by(result.name))
+  claim shows(result.raised_by, report.raised_by(result.name))
+  claim shows(result.lowered_by, report.lowered_by(result.name))
   claim result.days == shore.days
     and result.breach == shore.breach
     and result.deepest == shore.deepest
@@ -122,9 +122,9 @@ fn village_year(report: Report, shore: Shore) -> VillageYear {
   account = report.accounts[shore.village.name]
   VillageYear {
     name: shore.village.name,
-    story: story.for_village(report, shore),
-    raised_by: cause_views(report.blamed_by(shore.village.name)),
-    lowered_by: cause_views(report.thanked_by(shore.village.name)),
+    story: story.village_in_report(report, shore),
+    raised_by: cause_views(report.raised_by(shore.village.name)),
+    lowered_by: cause_views(report.lowered_by(shore.village.name)),
     harvest: account.harvest,
     lost: account.losses.total(),
     losses: account.losses,

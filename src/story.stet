@@ -1,6 +1,6 @@
 // Tells a report or a reckoning in plain sentences, for a facilitator to read aloud.
 import ./plan { Project }
-import ./reckoning { Balance, Help, Share }
+import ./reckoning { Balance, Share }
 import ./report { Effect, Finding, Report }
 import ./shore { Shore }
 import ./works { Work }
@@ -33,7 +33,7 @@ fn by_village(effects: [Effect]) -> Text {
 }
 
 // Says whom a project made safer, and who paid for that in losses, work and harvest.
-pub fn who_paid(finding: Finding) -> Text {
+pub fn who_paid_in_report(finding: Finding) -> Text {
   project = finding.project
   var story = if finding.spared.is_empty() {
     "{title(project)} saved nobody anything this year."
@@ -61,7 +61,7 @@ pub fn who_paid(finding: Finding) -> Text {
 }
 
 // Tells one village what it lost, and which works raised or lowered that.
-pub fn for_village(year: Report, shore: Shore) -> Text {
+pub fn village_in_report(year: Report, shore: Shore) -> Text {
   name = shore.village.name
   account = year.accounts[name]
   var story = if shore.deepest == 0 {
@@ -71,11 +71,11 @@ pub fn for_village(year: Report, shore: Shore) -> Text {
   }
 
   if shore.breach is some(breach) { story += " Its neglected bank broke on day {breach.day}." }
-  for cause in year.blamed_by(name) {
+  for cause in year.raised_by(name) {
     story += " {title(cause.project)} raised its losses by {sacks(cause.sacks)}."
   }
 
-  for cause in year.thanked_by(name) {
+  for cause in year.lowered_by(name) {
     story += " {title(cause.project)} lowered its losses by {sacks(cause.sacks)}."
   }
 
@@ -88,9 +88,9 @@ pub fn for_village(year: Report, shore: Shore) -> Text {
 }
 
 // Says whom a village's lasting works have saved and cost how many sacks.
-pub fn who_has_paid(balances: [Balance], builder: Str) -> Text {
-  saved = balances.filter_map(each => share_of(builder, each.name, each.lowered_by))
-  cost = balances.filter_map(each => share_of(builder, each.name, each.raised_by))
+pub fn who_paid_in_reckoning(balances: [Balance], builder: Str) -> Text {
+  saved = balances.filter_map(each => (each.name, try sacks_from(builder, each.lowered_by)))
+  cost = balances.filter_map(each => (each.name, try sacks_from(builder, each.raised_by)))
   if saved.is_empty() and cost.is_empty() {
     return "{builder}'s works have changed nobody's losses."
   }
@@ -104,12 +104,13 @@ pub fn who_has_paid(balances: [Balance], builder: Str) -> Text {
   story
 }
 
-fn share_of(builder: Str, village: Str, shares: [Share]) -> (Text, Int)? {
-  (village, (try shares.first_where(share => share.village == builder)).sacks)
+// Returns none if these shares don't name this builder.
+fn sacks_from(builder: Str, shares: [Share]) -> Int? {
+  shares.first_where(share => share.village == builder)?.sacks
 }
 
 // Tells one village what everyone's lasting works have done to it, and who has helped whom.
-pub fn over_the_years(balances: [Balance], own: Balance) -> Text {
+pub fn village_in_reckoning(balances: [Balance], own: Balance) -> Text {
   name = own.name
   var sentences = own.raised_by.map(share => change_in_losses(name, "raised", share))
     + own.lowered_by.map(share => change_in_losses(name, "lowered", share))
@@ -119,7 +120,7 @@ pub fn over_the_years(balances: [Balance], own: Balance) -> Text {
     sentences.push("{name} has had help with its work: {listed(received)}.")
   }
 
-  given = help_given(balances, name).map(help => "{days(help.days)} to {help.village}")
+  given = gifts_from(name, balances).map(gift => "{days(gift.days)} to {gift.recipient}")
   if not given.is_empty() { sentences.push("{name} has given {listed(given)}.") }
   if own.harvest_given_up > 0 {
     sentences.push("{name} has given up {sacks(own.harvest_given_up)} of harvest for its works.")
@@ -147,12 +148,14 @@ fn change_in_losses(name: Str, verb: Str, share: Share) -> Text {
   "{share.village}'s works have {verb} {name}'s losses by {sacks(share.sacks)}."
 }
 
-// Each entry names the village that was helped.
-fn help_given(balances: [Balance], helper: Str) -> List<Help> {
-  given = balances.filter_map(helped => {
+data Gift { recipient: Text, days: Int }
+
+// The days that a village has given to each of the others, with the most first.
+fn gifts_from(helper: Str, balances: [Balance]) -> List<Gift> {
+  gifts = balances.filter_map(helped => {
     help = try helped.helped_by.first_where(each => each.village == helper)
-    Help { village: helped.name, days: help.days }
+    Gift { recipient: helped.name, days: help.days }
   })
 
-  given.sorted_by(help => -help.days)
+  gifts.sorted_by(gift => -gift.days)
 }
