@@ -1,49 +1,100 @@
 # Both Banks of the River
 
-A flood planning game for neighboring river villages, as an HTTP service that stores its games.
-Villages raise and repair banks, move granaries, set wetlands aside and help one another with the
-work. Each year a seeded flood comes down the facilitator's river. The service reruns it without
-each new work, and reports who paid for whose safety. A reckoning adds up what each village's works
-have cost its neighbors over the years, and a preview tries a plan while it can still be changed.
+Both Banks of the River is a flood planning game that an aid agency can use to start conversations
+between neighboring river communities. One village's higher bank pushes water toward the others, and
+the game shows who paid for whose safety. This program is an HTTP service that runs the games and
+stores them.
 
-## Running it
+## How a game goes
+
+A *facilitator* starts a game by describing a river and its villages, and invites *players* to decide
+for those villages. Each year, a village has some days of work to spend. It can propose *projects* of
+its own, or offer days to its neighbors' projects. A project is one of these four *works*:
+
+| `work` | Days | What it does |
+|-|-|-|
+| `raise_bank` | 10 + height / 10 | Adds 30 cm to the bank's height. The water that it keeps out goes across the river and downstream |
+| `repair_bank` | 5 + height / 30 | Takes the bank's wear back to 0. A bank with 3 or more years of wear is neglected, and can break |
+| `move_granary` | 20 | Moves the granary up the hill or back. On the hill it's safe, but costs 5% of each harvest |
+| `set_aside_wetland` | 20 | Gives 3 fields to the river, which holds water there and soaks it up |
+
+The facilitator ends the year by sending its flood, which is drawn from the game's *seed*. A project is
+built only if all its days have been given by then. A village's score, its `sacks`, is its harvests
+less its losses. The service tells what happened in three ways:
+
+- A **report** covers one year. It reruns the flood without each new work, to find whose losses that
+  work raised or lowered.
+- A **preview** tries the year's plan against a flood, while the plan can still be changed.
+- A **reckoning** adds up what each village's works have cost and saved over all the years so far.
+
+## Running a workshop
+
+Build the server and start it:
 
     stet build
     tmp/main
 
-It listens on 127.0.0.1:8080 and saves in data/. `HOST`, `PORT` and `DATA` change those.
+It listens on 127.0.0.1:8080 and saves in data/. Read [Running a server](#running-a-server) before you
+let strangers reach it, and [Upgrading](#upgrading) before you give it an earlier build's data.
 
-**Set `FACILITATOR_KEY` on any server that strangers can reach,** or anyone may start games until
-there's no room for real workshops. `POST /games` then needs exactly that text as its `key`, and gets
-403 `not_approved` without it. The server won't start if it's set to fewer than 16 characters, even to
-none. Joining stays open, so strangers can still make accounts. Nothing else needs the key, and you
-can change it at any restart without disturbing the games that have started.
-
-With curl and Python, this plays one year on a server that has no key:
+In another terminal, this plays one year with curl and Python:
 
 ```sh
 url=http://127.0.0.1:8080
-field() { python3 -c 'import json, sys; print(json.load(sys.stdin)[sys.argv[1]])' "$1"; }
-post() { curl -s "$url$1" -H "Authorization: Bearer $token" --json "$2"; }
+field() { python3 -c 'import json, sys; v = json.load(sys.stdin)[sys.argv[1]]
+print(*(v if isinstance(v, list) else [v]), sep="\n")' "$1"; }
+sign_up() { curl -sS $url/join --json '{"name": "'$1'", "password": "a long password"}' | field token; }
+post() { curl -fsS "$url$2" -H "Authorization: Bearer $1" --json "$3"; }
 
-token=$(curl -s $url/join --json '{"name": "ann", "password": "a long password"}' | field token)
-game=/games/$(post /games '{"title": "First workshop", "seed": 7, "river": {"reaches": [
+# Ann starts a game, which makes her its facilitator.
+ann=$(sign_up ann)
+game=/games/$(post $ann /games '{"title": "First workshop", "seed": 7, "river": {"reaches": [
   {"inflow": 4000, "villages": [{"name": "Upton", "side": "left"}, {"name": "Ferry", "side": "right"}]},
   {"inflow": 1200, "villages": [{"name": "Lowfield", "side": "left"}, {"name": "Millbrook", "side": "right"}]}
 ]}}' | field id)
 
-post $game/years/1/projects '{"village": "Upton", "work": "raise_bank", "days": 20}'
-post $game/years/1/projects/1/offers '{"village": "Ferry", "days": 5}'
-post $game/years/1/flood '{}' | field who_paid
+# She invites a player for Ferry. Bo gets the game's id and the code from her, and takes the seat.
+code=$(post $ann $game/invitations '{"village": "Ferry"}' | field code)
+bo=$(sign_up bo)
+post $bo $game/players '{"code": "'$code'"}' >/dev/null
+
+# Ann proposes a higher bank for Upton, and Bo gives the five days that it still needs.
+post $ann $game/years/1/projects '{"village": "Upton", "work": "raise_bank", "days": 20}' >/dev/null
+post $bo $game/years/1/projects/1/offers '{"village": "Ferry", "days": 5}' >/dev/null
+
+# Ann sends the flood.
+post $ann $game/years/1/flood '{}' | field who_paid
 ```
+
+It prints this from the year's report:
 
 > Upton's higher bank saved Upton 217 sacks. In flood losses, it cost Ferry 89 sacks, Lowfield 29
 > sacks and Millbrook 29 sacks. The work took 20 days from Upton and 5 days from Ferry.
 
-Games are held in memory, and reports are read from the disk. An older build's reports are moved
-there at the first start, after which that build can't open the data, so back it up first.
-Likewise, a build whose reports told no gain of harvest can't open the data once this one has saved a
-report with a built project.
+A code seats one player, so make an invitation for each. The same seed always gives the same floods,
+which lets you repeat a workshop. Players could work out a small seed such as 7 from the floods that
+have come, so leave `seed` out if they mustn't.
+
+## Describing a river
+
+A river is a list of reaches, from upstream down. Heights are in centimeters above the fields, and a
+unit of water covers one field one centimeter deep. Each default is in parentheses.
+
+- **A reach** has an `inflow` (0), the units a day that join there at the peak of an average flood. It
+  carries its `width` (20) in units a day for each centimeter of its level. So the example's first
+  reach would stand at 200 cm if nothing spilled. It has up to two `villages`.
+- **A village** has a `name` and a `side`, `fields` (20), `wetland` (0), `homes` (30), `workdays` each
+  year (30), a `bank_height` (150), `bank_wear` in years (1) and a `granary` (`riverside`, or `hill`).
+
+Each village needs a name of its own, but names that only look alike aren't refused. So a name can be
+invisible, or differ from another by one invisible character. The facilitator chooses them all.
+Two names can't differ only in case, or in how an accent was typed. A name doesn't say what language
+it's in, so when a new game's names are compared, I, ı, İ and i count as one letter. That refuses `Kır`
+beside `Kir`, though they're different words in Turkish.
+
+In a proposal, an offer or an invitation, an accent may be typed as part of its letter or as a separate
+mark, and replies spell the name as the game does. Case and the accents themselves must match, and a
+name has at most 40 characters as it's typed.
 
 ## Routes
 
@@ -73,9 +124,14 @@ Everyone in a game can read it, but only the facilitator sees the seed.
 A flood can't be undone, so any other body, or any query, gets 400 on that route and changes nothing.
 That comes before a 404, 403 or 409. To try a flood, ask for a preview.
 
+**The DELETE routes ignore a query, and there's no way to try one first.** So
+`DELETE /games/:id?preview=true` really deletes the game.
+
 A report has `who_paid`, in sentences, and where the `water` went. Each of its `villages` has a
 `story`, the projects that its losses were `raised_by` and `lowered_by`, and the river's level on
-each of the `days`. Each project that was `built` has the losses with and without it.
+each of the `days`. Each project that was `built` has the losses with and without it. A flood takes 1%
+of a village's harvest for each centimeter on its fields, up to all of it. NOTES.md has the rest of the
+game's numbers.
 
 ## The preview
 
@@ -84,9 +140,9 @@ report with one more field, `"preview": true`. Projects that have all their days
 rest are `lapsed`. Put these lines before the flood in the example above:
 
 ```sh
-get() { curl -s "$url$1" -H "Authorization: Bearer $token"; }
-get $game/years/1/preview | field who_paid
-get "$game/years/1/preview?flood=1" | field who_paid
+get() { curl -fsS "$url$2" -H "Authorization: Bearer $1"; }
+get $bo $game/years/1/preview | field who_paid
+get $ann "$game/years/1/preview?flood=1" | field who_paid
 ```
 
 The first sends an average flood, whose `strength_by_day` is 40, 60, 80, 100, 80, 60, 40:
@@ -101,6 +157,12 @@ should keep those previews off a screen that players share.
 
 **The average flood is on the mild side.** It peaks at 100%, and real ones at 70% to 150%, so a plan that
 keeps a village dry in that preview may not when the flood comes.
+
+**Cancel a project that was only being tried.** A preview shows only what's in the real plan, and any
+helper can finish a project there, even after its own village has taken back all its days.
+
+**A preview ignores a misspelled query.** `?Flood=1` gets the average flood with no warning, so check
+the reply's `strength_by_day` if you aren't sure which flood it sent.
 
 ## The reckoning
 
@@ -156,46 +218,49 @@ the reports show 189.
 - A report leaves out one project at a time, and a replay all of a village's lasting works. So a report
   can blame a granary for coming back down, when in the replay it never went up.
 - A report can blame or thank a repair, and a reckoning never does.
-- A reckoning counts every year by today's crop rule, even where an old report used the earlier one.
 
 Each village is replayed alone, so the shares needn't add up to anyone's losses, and if either of two
 neighbors' works would have done the same harm, neither is blamed. So one more replay leaves out
 everyone's lasting works at once. `lost_with_no_lasting_works` is what a village loses there, and `lost`
 is what it really lost, both from year 1 on. Just when they differ, its `story` ends by giving both.
 
-## The game
+## Running a server
 
-A river is a list of reaches, from upstream down. Heights are in centimeters above the fields, and a
-unit of water covers one field one centimeter deep. These are the defaults:
+The environment variables `HOST` and `PORT` say where the server listens, and `DATA` names the folder
+that it saves in.
 
-- **A reach** has an `inflow` (0), the units a day that join there at the peak of an average flood. It
-  carries its `width` (20) in units a day for each centimeter of its level. So the example's first
-  reach would stand at 200 cm if nothing spilled. It has up to two `villages`.
-- **A village** has a `name` and a `side`, `fields` (20), `wetland` (0), `homes` (30), `workdays` each
-  year (30), a `bank_height` (150), `bank_wear` in years (1) and a `granary` (`riverside`, or `hill`).
+**Set `FACILITATOR_KEY` on any server that strangers can reach,** or anyone may start games until
+there's no room for real workshops. `POST /games` then needs exactly that text as its `key`, and gets
+403 `not_approved` without it. The server won't start if the key is empty or has fewer than 16
+characters. Joining stays open, so strangers can still make accounts. Nothing else needs the key, and
+you can change it at any restart without disturbing the games that have started.
 
-Each village needs a name of its own, but names that only look alike aren't refused. So a name can be
-invisible, or differ from another by one invisible character. The facilitator chooses them all.
-Two names can't differ only in case. A name doesn't say what language it's in, so when a new game's names
-are compared, I, ı, İ and i count as one letter. That refuses `Kır` beside `Kir`, though they're different
-words in Turkish.
+**96 MB is what one test uses, and isn't a size for a server.** Reports are read from the disk, but
+games are held in memory, so a server needs more as its games add up. With too little, joining and
+logging in can get 503 before the store is full.
 
-In a proposal, an offer or an invitation, an accent may be typed as part of its letter or as a separate
-mark, and replies spell the name as the game does. Case and the accents themselves must match, and a
-name has at most 40 characters as it's typed.
+## Upgrading
 
-| `work` | Days | What it does |
-|-|-|-|
-| `raise_bank` | 10 + height / 10 | Adds 30 cm. The water that it keeps out goes across the river and downstream |
-| `repair_bank` | 5 + height / 30 | Takes the wear back to 0. A bank with 3 or more is neglected, and can break |
-| `move_granary` | 20 | Moves it up the hill or back. On the hill it's safe, but costs 5% of each harvest |
-| `set_aside_wetland` | 20 | Gives 3 fields to the river, which holds water there and soaks it up |
+**Back up the data before you start a new build on it.** This build opens every game that an earlier
+one saved, but an earlier build may not open the data afterward:
 
-A project is built only if all its days have been given when the flood comes. A village's score, its
-`sacks`, is its harvests less its losses. A flood takes 1% of its harvest for each centimeter on the
-fields, up to all of it. NOTES.md has the remaining numbers.
+- Reports that an earlier build kept in memory are moved to the disk at the first start. That build
+  can't open the data from then on.
+- A build whose reports told no gain of harvest can't open the data once this one has saved a report
+  with a built project.
+
+Saved games and reports read as they did, even where they differ from what this build would make:
+
+- A report from before today's crop rule may show a crop loss that's larger than the harvest, and its
+  scores stand. A reckoning counts every year by today's rule, so it can differ from such a report.
+- A report that told no gain of harvest keeps its words.
+- A game plays on with a title that has control characters, or with two villages whose names differ
+  only in which I they have.
 
 ## What's proved, and what isn't
+
+A proof shows that a rule holds for every input, and a test tries only some. `stet prove` checks the
+proofs, and `stet test --scripts` runs the tests.
 
 Each rule below is proved, apart from what's called only tested. The proofs cover every call that
 finishes, and take the server library's word for its store and for who is signed in. Throughout, these
@@ -233,7 +298,7 @@ tested: `helped_by`, that a list names nobody twice, that a `story` gives the tw
 differ, and that nothing done later changes a reckoning.
 
 **Crops.** A flood never takes more of a village's crop than the `harvest` in that year's report, and
-a meter of water takes all of it. A report that an older build saved may show a larger loss.
+a meter of water takes all of it. That isn't proved of reports that an earlier build saved.
 
 **Work.** No village gives more days than it has, and nothing is built until all its days are given.
 Every project that has them is built, and the rest lapse. Only tested: how many days a work takes, and
@@ -253,14 +318,13 @@ facilitator invites players, and taking a seat uses up an invitation to that vil
 - That taking a seat needs the invitation's code.
 - That removing a player ends their seat, and that they can't fetch an old reply again.
 - That an outsider can't tell that a game exists.
-- Which village a typed name means, and which names count as the same.
+- Which village a typed name means, that an unknown one is refused, and which names count as the same.
 
 **The seed.** A game's seed never changes. A player would get the same answer under any other seed when
 they read the game, list their games, ask for a preview, propose, offer or cancel, even if it's a
 refusal. That says nothing of how long the answer takes. Only the facilitator can preview this year's
 flood or a later one. Only tested: that the server as a whole, with its reports, gives away no more
-than the floods that have come. Those floods are enough to find a small seed such as 7, so leave `seed`
-out if players mustn't.
+than the floods that have come. Those floods are enough to find a small seed such as 7.
 
 **The key.** Only `POST /games` makes a game from a title and a river, and only after its `key` has
 passed the check. A key passes just when the server has none, or the two are the same text. The server's
@@ -269,9 +333,9 @@ keys, that a short key stops the server, and that the key stays out of replies, 
 data. A request with an idempotency key leaves a hash of its whole body in the store, so choose a
 facilitator's key that someone with a copy of the data couldn't guess.
 
-**Titles and limits.** No game is given a title with control characters, though one that an older build
-saved may have them. The limits on how many games, players and invitations there may be, and on how
-many rows one change adds or removes, aren't proved. The store checks them on every change.
+**Titles and limits.** No game is given a title with control characters. The limits on how many games,
+players and invitations there may be, and on how many rows one change adds or removes,
+aren't proved. The store checks them on every change.
 
 **Tests.** src/model.tests is a plain model of the game, which shares no logic with the program. It
 checks every number in six years of previews, reports and reckonings on drawn rivers, and the server's
