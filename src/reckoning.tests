@@ -2,7 +2,7 @@
 import random { Rng }
 import ./drawn { Both, play_both, start_both }
 import ./game { Game }
-import ./model { Model, Tallies, Tally }
+import ./model { Tallies, Tally }
 import ./reckoning_view
 import ./river { River, Village }
 import ./samples { ferry, four_villages, one_reach, upton }
